@@ -1,0 +1,31 @@
+// Divides an edge into fingers, which the two panels that meet there take in turn.
+import ./length { Length, Thickness }
+
+// Room for the longest length, and for what a lid adds to a wall.
+pub type EdgeLength = Int where 0 <= it <= 100_000 * length.mm
+type Positive = EdgeLength where it > 0
+
+// `count` fingers of one width, side by side from `start`. They're counted on both panels together.
+// The first and the last also take whatever lies beyond them, which is how corners get an owner.
+pub data Fingers { start: EdgeLength, width: Positive, count: Positive }
+
+// Returns the odd number of fingers that comes nearest to the wanted width. There are at least
+// three, since one would be a butt joint, so this returns none for an edge that's too short.
+pub fn choose(edge: EdgeLength, thickness: Thickness, wanted_width: Length) -> Fingers? {
+  claim (result is none) == (edge < 3 * thickness)
+  claim if result is some(fingers) { fingers.suit(edge, thickness) }
+
+  if edge < 3 * thickness { return none }
+  nearest = edge / (2 * max(wanted_width, thickness)) * 2 + 1
+  most = (edge / thickness - 1) / 2 * 2 + 1
+  count = min(max(nearest, 3), most)
+
+  // The micrometres that don't divide evenly go to the two ends.
+  Fingers { start: edge % count / 2, width: edge / count, count }
+}
+
+// The rule for an edge that runs from 0: an odd number of whole fingers, none of them narrower than
+// the material is thick.
+pub spec fn Fingers.suit(self, edge: Int, thickness: Int) -> Bool {
+  @count % 2 == 1 and @count >= 3 and @width >= thickness and @start + @count * @width <= edge
+}
