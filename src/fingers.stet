@@ -1,5 +1,6 @@
 // Divides an edge into fingers, which the two panels that meet there take in turn.
 import ./length { Length, Thickness }
+import ./space { Span }
 
 // Room for the longest length, and for what a lid adds to a wall.
 pub type EdgeLength = Int where 0 <= it <= 100_000 * length.mm
@@ -28,4 +29,23 @@ pub fn choose(edge: EdgeLength, thickness: Thickness, wanted_width: Length) -> F
 // the material is thick.
 pub spec fn Fingers.suit(self, edge: Int, thickness: Int) -> Bool {
   @count % 2 == 1 and @count >= 3 and @width >= thickness and @start + @count * @width <= edge
+}
+
+// Which finger a position on the edge is in.
+pub spec fn Fingers.index_at(self, position: Int) -> Int {
+  claim 0 <= result < @count
+
+  if position < @start { 0 } else { min((position - @start) / @width, @count - 1) }
+}
+
+// The part of a whole edge that one finger takes.
+pub fn Fingers.span(self, index: Int, edge: Span) -> Span {
+  require 0 <= index < @count
+  claim every position: Int {
+    result.has(position) == (edge.has(position) and @index_at(position) == index)
+  }
+
+  low = if index == 0 { edge.low } else { @start + index * @width }
+  high = if index == @count - 1 { edge.high } else { @start + (index + 1) * @width }
+  edge.shared_with(Span(low, high))
 }

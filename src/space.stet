@@ -39,6 +39,14 @@ pub fn Block.on(self, axis: Axis) -> Span {
   }
 }
 
+pub fn Block.replacing(self, axis: Axis, span: Span) -> Block {
+  match axis {
+    :x => Block { ..self, x: span }
+    :y => Block { ..self, y: span }
+    :z => Block { ..self, z: span }
+  }
+}
+
 pub fn Block.has(self, point: Point) -> Bool {
   @x.has(point.x) and @y.has(point.y) and @z.has(point.z)
 }
