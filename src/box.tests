@@ -1,0 +1,37 @@
+const tray = Request {
+  width: 30_000,
+  depth: 20_000,
+  height: 9000,
+  thickness: 3000,
+  finger_width: 10_000,
+}
+
+// The parts that have material at a point, given in millimetres.
+fn owners(box: Box, x: Int, y: Int, z: Int) -> List<Part> {
+  point = Point { x: x * 1000, y: y * 1000, z: z * 1000 }
+  box.parts().filter(part => {
+    panel = box.panel(part)
+    panel.blank.has(point) and not panel.gaps().any(gap => gap.has(point))
+  })
+}
+
+test "the front and the floor take turns along their edge" {
+  box = Box(tray)
+  expect owners(box, 9, -1, -1) == [:front]
+  expect owners(box, 10, -1, -1) == [:floor]
+  expect owners(box, 19, -1, -1) == [:floor]
+  expect owners(box, 20, -1, -1) == [:front]
+}
+
+test "the front and the back own the corners" {
+  box = Box(tray)
+  x = each(-1, 30)
+  expect owners(box, x, -1, -1) == [:front]
+  expect owners(box, x, 20, -1) == [:back]
+}
+
+test "an edge that's too short for three fingers is refused" {
+  expect Box(Request { ..tray, width: 8999 }) fails :too_short(:width, 9000)
+  expect Box(Request { ..tray, depth: 0 }) fails :too_short(:depth, 9000)
+  expect Box(Request { ..tray, height: 8999 }) fails :too_short(:height, 9000)
+}
