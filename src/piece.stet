@@ -1,0 +1,42 @@
+// Lays a panel flat, as a piece for the laser to cut.
+import ./length { Length }
+import ./outline { Contour, Rect }
+import ./panel { Panel }
+import ./space { Axis, Block, Span }
+
+// Where a panel is seen from, and so which axes run to the right and down in its drawing.
+pub table View | right: Axis | right_sign: Int | down: Axis | down_sign: Int {
+  from_front   | :x          | 1               | :z         | -1
+  from_back    | :x          | -1              | :z         | -1
+  from_right   | :y          | 1               | :z         | -1
+  from_left    | :y          | -1              | :z         | -1
+  from_above   | :x          | 1               | :y         | -1
+  from_below   | :x          | 1               | :y         | 1
+}
+
+// Its cuts lie between (0, 0) and (width, height).
+pub data Piece { name: Text, width: Int, height: Int, cuts: List<Contour> }
+
+// Where a block appears in the drawing of a panel, measured from the top left of its blank.
+pub fn View.flatten(self, panel: Panel, block: Block) -> Rect {
+  Rect {
+    x: measured_from(panel.blank.on(@right), block.on(@right), @right_sign),
+    y: measured_from(panel.blank.on(@down), block.on(@down), @down_sign),
+  }
+}
+
+fn measured_from(whole: Span, part: Span, sign: Int) -> Span {
+  if sign > 0 { return Span(part.low - whole.low, part.high - whole.low) }
+  Span(whole.high - part.high, whole.high - part.low)
+}
+
+pub fn Piece.new(name: Str, panel: Panel, view: View, kerf: Length) -> Piece {
+  blank = view.flatten(panel, panel.blank)
+  gaps = panel.gaps().map(gap => view.flatten(panel, gap))
+  Piece {
+    name,
+    width: blank.x.length() + kerf,
+    height: blank.y.length() + kerf,
+    cuts: outline.contours(blank, gaps).map(contour => outline.allow_for_kerf(contour, kerf)),
+  }
+}

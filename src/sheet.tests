@@ -1,0 +1,21 @@
+type Kerf = Length where it <= 5 * mm
+
+test "every piece is on the sheet, with waste between its cut and any other" (
+  sizes: List<(Length, Length)>,
+  kerf: Kerf,
+) {
+  sheet = arrange(sizes.map(((width, height)) => Piece { name: "", width, height, cuts: [] }), kerf)
+  expect sheet.pieces.size == sizes.size
+
+  apart = 3000 + kerf
+  for index, a in sheet.pieces {
+    expect a.at.x >= apart and a.at.x + a.piece.width + apart <= sheet.width
+    expect a.at.y >= apart and a.at.y + a.piece.height + apart <= sheet.height
+    for b in sheet.pieces[..index] {
+      expect a.at.x + a.piece.width + apart <= b.at.x
+        or b.at.x + b.piece.width + apart <= a.at.x
+        or a.at.y + a.piece.height + apart <= b.at.y
+        or b.at.y + b.piece.height + apart <= a.at.y
+    }
+  }
+}
