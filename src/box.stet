@@ -20,6 +20,12 @@ pub type Dimension = width | depth | height
 // Why a box can't be made.
 pub type Refusal = too_short(Dimension, minimum: Int)
 
+pub fn Refusal.message(self) -> Text {
+  match self {
+    :too_short(dimension, minimum) => "the {dimension.name} has to be at least {length.show(minimum)} mm, for three fingers as wide as the sheet is thick"
+  }
+}
+
 pub type Box {
   pub readonly request: Request,
   along_width: Fingers,
@@ -43,7 +49,7 @@ pub fn Box.new(request: Request) -> Box {
 
 fn fingers_for(request: Request, dimension: Dimension, edge: EdgeLength) -> Fingers {
   fingers.choose(edge, request.thickness, request.finger_width)
-    else fail Refusal.too_short(dimension, minimum: 3 * request.thickness)
+    else fail Refusal.too_short(dimension, 3 * request.thickness)
 }
 
 pub fn Box.parts(self) -> List<Part> { [:floor, :front, :back, :left, :right] }

@@ -1,0 +1,68 @@
+// The command line.
+import cli
+import ./box { Request }
+import ./length { Length, Thickness, mm }
+
+// Draws the panels of a finger-jointed box as SVG, for a laser cutter. Lengths are in millimetres.
+pub data Options {
+  size: Inside,        // the inside size, such as 120x80x40
+  thickness: Measure,  // the sheet's thickness, as you measured it
+  kerf: Measure,       // the width of the sliver that the laser burns away
+  finger: Measure?,    // the finger width to aim for (default: 3 thicknesses, and at least 10)
+  out: cli.File?,      // where to save the SVG (default: print it)
+}
+  where thickness.length >= mm / 10, "--thickness has to be at least 0.1",
+    kerf.length < thickness.length,
+    "--kerf has to be less than --thickness, or it would burn the fingers away"
+
+pub Options is cli.Cli {
+  size as "WIDTHxDEPTHxHEIGHT",
+  thickness as "-t --thickness MM",
+  kerf as "-k --kerf MM",
+  finger as "--finger MM",
+  out as "-o --out FILE"
+}
+
+pub fn Options.request(self) -> Request {
+  thickness = Thickness(@thickness.length)
+  Request {
+    width: @size.width,
+    depth: @size.depth,
+    height: @size.height,
+    thickness,
+    finger_width: @finger?.length else max(3 * thickness, 10 * mm),
+  }
+}
+
+pub data Measure { length: Length }
+
+pub Measure is Shown {
+  fn text(self) -> Text { length.show(@length) }
+}
+
+pub Measure is FromText {
+  misfit = "must be millimetres from 0 to 10000, with at most three decimals"
+
+  fn read(text: Str) -> Measure? { Measure { length: try length.read(text) } }
+}
+
+pub data Inside { width: Length, depth: Length, height: Length }
+
+pub Inside is Shown {
+  fn text(self) -> Text {
+    "{length.show(@width)}x{length.show(@depth)}x{length.show(@height)}"
+  }
+}
+
+pub Inside is FromText {
+  misfit = "must be three lengths of up to 10000 millimetres, such as 120x80x40.5"
+
+  fn read(text: Str) -> Inside? {
+    [width, depth, height] = text.split('x').list() else return none
+    Inside {
+      width: try length.read(width),
+      depth: try length.read(depth),
+      height: try length.read(height),
+    }
+  }
+}
