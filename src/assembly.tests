@@ -1,0 +1,121 @@
+// Runs the command, builds the box from its SVG, and measures what was built.
+import server/scenarios { run_command }
+import ./main
+import ./workshop { Assembly, Drawn, Pose, micrometre }
+
+// In micrometres.
+type Gauge = Int where 100 <= it <= 9000
+
+// In hundredths of the thickness, so that every order is possible, and small enough to probe.
+type Share = Int where 0 <= it < 100
+type Extra = Int where 0 <= it <= 900
+
+data Order { gauge: Gauge, kerf_share: Share, extras: [Extra; 3], finger: Extra }
+
+fn Order.scaled(self, hundredths: Int) -> Int { @gauge * hundredths / 100 * micrometre }
+
+fn Order.thickness(self) -> Int { @scaled(100) }
+
+fn Order.kerf(self) -> Int { @scaled(@kerf_share) }
+
+fn Order.inside(self) -> [Int; 3] {
+  [@scaled(300 + @extras[0]), @scaled(300 + @extras[1]), @scaled(300 + @extras[2])]
+}
+
+fn typed(length: Int) -> Text {
+  micrometres = length / micrometre
+  "{micrometres / 1000}.{(micrometres % 1000).zero_pad(3)}"
+}
+
+fn Order.command(self) -> Text {
+  size = @inside().map(length => typed(length)).join("x")
+  "{size} -t {typed(@thickness())} -k {typed(@kerf())} --finger {typed(@scaled(@finger))}"
+}
+
+// Where each piece belongs, with its drawn face turned inward.
+fn Order.poses(self) -> Map<Text, Pose> {
+  [w, d, h] = @inside()
+  t = @thickness()
+  Map.of_pairs([
+    ("floor", Pose { corner: [-t, d + t, -t], across: :right, down: :front }),
+    ("front", Pose { corner: [w + t, -t, h], across: :left, down: :down }),
+    ("back", Pose { corner: [-t, d, h], across: :right, down: :down }),
+    ("left", Pose { corner: [-t, -t, h], across: :back, down: :down }),
+    ("right", Pose { corner: [w, d + t, h], across: :front, down: :down }),
+  ])
+}
+
+// Whether the box that was ordered has material at a point.
+fn Order.is_solid(self, point: [Int; 3]) -> Bool {
+  [w, d, h] = @inside()
+  [x, y, z] = point
+  t = @thickness()
+  if not (-t < x < w + t and -t < y < d + t and -t < z < h) { return false }
+  not (0 < x < w and 0 < y < d and 0 < z)
+}
+
+fn draw(command: Str) -> List<Drawn> {
+  var pieces = List<Drawn>()
+  scenarios.run(main.main, autostart: false, () => {
+    result = run_command(command)
+    expect result.exit_code == 0
+    pieces = workshop.read_drawing(result.stdout)
+  })
+
+  pieces
+}
+
+fn Order.build(self) -> Assembly {
+  pieces = draw(@command())
+  poses = @poses()
+  expect pieces.map(drawn => copy drawn.id).sorted() == poses.keys().sorted()
+
+  var assembly = Assembly(@thickness(), @kerf())
+  for drawn in pieces {
+    expect drawn.is_one_piece()
+    assembly.add(drawn, poses.get(drawn.id) else panic("every piece has a pose"))
+  }
+
+  assembly
+}
+
+// A position just past each place where the assembly, or the box that was ordered, might change.
+fn probes(assembly: Assembly, order: Order, axis: Int) -> List<Int> {
+  ordered = [-order.thickness(), 0, order.inside()[axis], order.inside()[axis] + order.thickness()]
+  stops = Set.of(assembly.stops(axis) + ordered).keys().sorted()
+  stops.map(stop => stop + 1)
+}
+
+test "the pieces fill the ordered box exactly once, corners included, and nothing else" (
+  order: Order,
+) with scenarios {
+  set_time_limit(120s)
+  assembly = order.build()
+  ys = probes(assembly, order, 1)
+  zs = probes(assembly, order, 2)
+  for x in probes(assembly, order, 0) {
+    for y in ys {
+      for z in zs {
+        expect assembly.owners([x, y, z]).size == if order.is_solid([x, y, z]) { 1 } else { 0 }
+      }
+    }
+  }
+}
+
+test "each edge has an odd number of fingers, none narrower than the sheet is thick" (order: Order)
+    with scenarios {
+  assembly = order.build()
+  [w, d, h] = order.inside()
+  var edges = List<([Int; 3], Int, Int)>()
+  for y in [-1, d + 1] { edges.push(([0, y, -1], 0, w)) }
+  for x in [-1, w + 1] {
+    edges.push(([x, 0, -1], 1, d))
+    for y in [-1, d + 1] { edges.push(([x, y, 0], 2, h)) }
+  }
+
+  for (through, axis, end) in edges {
+    widths = assembly.fingers(through, axis, end)
+    expect widths.size % 2 == 1 and widths.size >= 3
+    expect widths.all(width => width >= order.thickness())
+  }
+}
