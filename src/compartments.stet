@@ -1,0 +1,89 @@
+// Places dividers along one side of the box, so that its compartments get the sizes asked for.
+import ./length { Length, Thickness, show }
+
+// The size of each compartment, in order. Those that are none share what the others leave.
+pub type Layout = List<Length?> where it.size > 0
+
+pub type Misfit = too_narrow(minimum: Int) | needs(total: Int) | leaves(unused: Int)
+
+pub fn Misfit.message(self) -> Text {
+  match self {
+    :too_narrow(minimum) => "can't be narrower than the sheet is thick, {show(minimum)} mm"
+    :needs(total) => "need {show(total)} mm with their dividers, which is more than the box has"
+    :leaves(unused) => "leave {show(unused)} mm unused: make one of them auto"
+  }
+}
+
+// Returns where each divider begins. No compartment is narrower than the sheet is thick, because
+// the wall between two rows of holes would be as narrow.
+pub fn place_dividers(layout: Layout, inside: Length, thickness: Thickness) -> List<Length> {
+  claim succeeds == fits(layout, inside, thickness)
+  claim if succeeds { are_spaced(result, inside, thickness) }
+  claim if succeeds { follow(result, layout, inside, thickness) }
+
+  if layout.any(wanted => wanted is some(size) and size < thickness) {
+    fail Misfit.too_narrow(thickness)
+  }
+
+  var sharers = layout.count(wanted => wanted is none)
+  var spare = inside - (layout.size - 1) * thickness - layout.sum(wanted => Int(wanted else 0))
+  if spare < sharers * thickness { fail Misfit.needs(inside - spare + sharers * thickness) }
+  if sharers == 0 and spare > 0 { fail Misfit.leaves(spare) }
+
+  var dividers = List<Length>(), start = 0
+  for index in 0..layout.size - 1 {
+    invariant sharers == layout[index..].count(wanted => wanted is none)
+    invariant spare >= sharers * thickness and (sharers > 0 or spare == 0)
+    invariant inside - start
+      == spare
+        + (layout.size - 1 - index) * thickness
+        + layout[index..].sum(wanted => Int(wanted else 0))
+    invariant dividers.size == index and start == start_of(dividers, index, thickness)
+    invariant inside - start >= thickness
+    invariant every at in dividers { thickness <= at and at + thickness <= start }
+    invariant are_spaced(dividers, inside, thickness)
+    invariant every done in 0..index {
+      if layout[done] is some(size) { dividers[done] - start_of(dividers, done, thickness) == size }
+    }
+
+    size = Int(layout[index] else (spare / sharers))
+    if layout[index] is none {
+      spare -= size
+      sharers -= 1
+    }
+
+    dividers.push(start + size)
+    start += size + thickness
+  }
+
+  dividers
+}
+
+// No compartment has to be narrower than the sheet is thick, and together they fill the inside.
+pub spec fn fits(layout: [Length?], inside: Int, thickness: Int) -> Bool {
+  sharers = layout.count(wanted => wanted is none)
+  least = layout.sum(wanted => Int(wanted else 0)) + (sharers + layout.size - 1) * thickness
+  (every wanted in layout {
+    if wanted is some(size) { size >= thickness }
+  }) and if sharers > 0 { least <= inside } else { least == inside }
+}
+
+// Every divider is at least a thickness away from the walls and from the others.
+pub spec fn are_spaced(dividers: [Length], inside: Int, thickness: Int) -> Bool {
+  (every at in dividers { thickness <= at and at + 2 * thickness <= inside })
+    and every later in 0..dividers.size {
+      every earlier in 0..later { dividers[earlier] + 2 * thickness <= dividers[later] }
+    }
+}
+
+// There are as many compartments as the layout has, and each that it gives a size has that size.
+pub spec fn follow(dividers: [Length], layout: [Length?], inside: Int, thickness: Int) -> Bool {
+  dividers.size == layout.size - 1 and every index in 0..layout.size {
+    end = if index < dividers.size { Int(dividers[index]) } else { inside }
+    if layout[index] is some(size) { end - start_of(dividers, index, thickness) == size }
+  }
+}
+
+spec fn start_of(dividers: [Length], compartment: Int, thickness: Int) -> Int {
+  if 0 < compartment <= dividers.size { dividers[compartment - 1] + thickness } else { 0 }
+}
