@@ -10,7 +10,17 @@ type Gauge = Int where 100 <= it <= 9000
 type Share = Int where 0 <= it < 100
 type Extra = Int where 0 <= it <= 900
 
-data Order { gauge: Gauge, kerf_share: Share, extras: [Extra; 3], finger: Extra }
+// The compartments along one side. If `is_auto`, the command works out the size of the first.
+data Side { first: Extra, second: Extra?, third: Extra?, is_auto: Bool }
+
+data Order {
+  gauge: Gauge,
+  kerf_share: Share,
+  sides: [Side; 2],
+  divider_height: Extra,
+  headroom: Extra?,
+  finger: Extra,
+}
 
 fn Order.scaled(self, hundredths: Int) -> Int { @gauge * hundredths / 100 * micrometre }
 
@@ -18,31 +28,76 @@ fn Order.thickness(self) -> Int { @scaled(100) }
 
 fn Order.kerf(self) -> Int { @scaled(@kerf_share) }
 
+fn Order.compartments(self, axis: Int) -> List<Int> {
+  Side { first, second, third, .. } = @sides[axis]
+  others = [second, third].filter_map(extra => extra.map(more => @scaled(100 + more)))
+  [@scaled(first + if others.is_empty() { 300 } else { 100 })] + others
+}
+
+// Where each divider begins.
+fn Order.dividers(self, axis: Int) -> List<Int> {
+  sizes = @compartments(axis)
+  List.filled_by(sizes.size - 1, at => sizes[..at + 1].sum() + at * @thickness())
+}
+
+fn Order.divider_top(self) -> Int { @scaled(300 + @divider_height) }
+
 fn Order.inside(self) -> [Int; 3] {
-  [@scaled(300 + @extras[0]), @scaled(300 + @extras[1]), @scaled(300 + @extras[2])]
+  [width, depth] = [0, 1].map(axis => {
+    @compartments(axis).sum(size => size + @thickness()) - @thickness()
+  }) else panic("there are two sides")
+
+  [width, depth, @divider_top() + @scaled(@headroom else 0)]
 }
 
 fn typed(length: Int) -> Text {
   micrometres = length / micrometre
-  "{micrometres / 1000}.{(micrometres % 1000).zero_pad(3)}"
+  "{micrometres / 1000}.{(micrometres % 1000).zero_pad(3)}".without_trailing_zeros()
 }
 
 fn Order.command(self) -> Text {
   size = @inside().map(length => typed(length)).join("x")
-  "{size} -t {typed(@thickness())} -k {typed(@kerf())} --finger {typed(@scaled(@finger))}"
+  var command = "{size} -t {typed(@thickness())} -k {typed(@kerf())}"
+  command += " --finger {typed(@scaled(@finger))}"
+  if @headroom is not none { command += " --divider-height {typed(@divider_top())}" }
+  for axis, option in ["--columns", "--rows"] {
+    var sizes = @compartments(axis).map(length => typed(length))
+    if @sides[axis].is_auto { sizes[0] = "auto" }
+    if sizes.size > 1 { command += " {option} {sizes.join(",")}" }
+  }
+
+  command
 }
 
 // Where each piece belongs, with its drawn face turned inward.
 fn Order.poses(self) -> Map<Text, Pose> {
   [w, d, h] = @inside()
   t = @thickness()
-  Map.of_pairs([
+  var poses: Map<Text, Pose> = Map.of_pairs([
     ("floor", Pose { corner: [-t, d + t, -t], across: :right, down: :front }),
     ("front", Pose { corner: [w + t, -t, h], across: :left, down: :down }),
     ("back", Pose { corner: [-t, d, h], across: :right, down: :down }),
     ("left", Pose { corner: [-t, -t, h], across: :back, down: :down }),
     ("right", Pose { corner: [w, d + t, h], across: :front, down: :down }),
   ])
+
+  for x in @dividers(0) {
+    poses["column-divider-at-{typed(x)}"] = Pose {
+      corner: [x, -t, @divider_top()],
+      across: :back,
+      down: :down,
+    }
+  }
+
+  for y in @dividers(1) {
+    poses["row-divider-at-{typed(y)}"] = Pose {
+      corner: [-t, y, @divider_top()],
+      across: :right,
+      down: :down,
+    }
+  }
+
+  poses
 }
 
 // Whether the box that was ordered has material at a point.
@@ -51,7 +106,8 @@ fn Order.is_solid(self, point: [Int; 3]) -> Bool {
   [x, y, z] = point
   t = @thickness()
   if not (-t < x < w + t and -t < y < d + t and -t < z < h) { return false }
-  not (0 < x < w and 0 < y < d and 0 < z)
+  if not (0 < x < w and 0 < y < d and 0 < z) { return true }
+  z < @divider_top() and [0, 1].any(axis => @dividers(axis).any(at => at < point[axis] < at + t))
 }
 
 fn draw(command: Str) -> List<Drawn> {
@@ -111,6 +167,14 @@ test "each edge has an odd number of fingers, none narrower than the sheet is th
   for x in [-1, w + 1] {
     edges.push(([x, 0, -1], 1, d))
     for y in [-1, d + 1] { edges.push(([x, y, 0], 2, h)) }
+  }
+
+  for x in order.dividers(0) {
+    for y in [-1, d + 1] { edges.push(([x + 1, y, 0], 2, order.divider_top())) }
+  }
+
+  for y in order.dividers(1) {
+    for x in [-1, w + 1] { edges.push(([x, y + 1, 0], 2, order.divider_top())) }
   }
 
   for (through, axis, end) in edges {

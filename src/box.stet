@@ -1,5 +1,6 @@
 // Turns a request into panels. Every panel starts as a blank that reaches the outside of the box,
 // and wherever two blanks overlap, a seam shares the overlap out.
+import ./compartments { Layout, Misfit, are_spaced, follow }
 import ./fingers { EdgeLength, Fingers }
 import ./length { Length, Thickness }
 import ./panel { Joint, Panel, Seam }
@@ -11,27 +12,56 @@ pub data Request {
   height: Length,
   thickness: Thickness,
   finger_width: Length,
+  columns: Layout = [none],        // From left to right.
+  rows: Layout = [none],           // From front to back.
+  divider_height: Length? = none,  // They're as tall as the inside unless this is given.
 }
 
-pub type Part = floor | front | back | left | right
+// A divider is known by the distance to it from the left wall, or from the front.
+pub type Part = floor | front | back | left | right | column_divider(Length) | row_divider(Length)
 
-pub type Dimension = width | depth | height
+pub table Dimension | words: Str {
+  width             | "width"
+  depth             | "depth"
+  height            | "height"
+  divider_height    | "dividers' height"
+}
 
 // Why a box can't be made.
-pub type Refusal = too_short(Dimension, minimum: Int)
+pub type Refusal =
+  | too_short(Dimension, minimum: Int)
+  | columns(Misfit)
+  | rows(Misfit)
+  | dividers_too_tall
 
 pub fn Refusal.message(self) -> Text {
   match self {
-    :too_short(dimension, minimum) => "the {dimension.name} has to be at least {length.show(minimum)} mm, for three fingers as wide as the sheet is thick"
+    :too_short(dimension, minimum) => {
+      "the {dimension.words} has to be at least {length.show(minimum)} mm, "
+        + "for three fingers as wide as the sheet is thick"
+    }
+    :columns(misfit) => "the columns {misfit.message()}"
+    :rows(misfit) => "the rows {misfit.message()}"
+    :dividers_too_tall => "the dividers can't be taller than the inside of the box"
   }
 }
 
 pub type Box {
   pub readonly request: Request,
+  pub readonly column_dividers: List<Length>,
+  pub readonly row_dividers: List<Length>,
+  divider_height: Length,
   along_width: Fingers,
   along_depth: Fingers,
   up_walls: Fingers,
+  up_dividers: Fingers,
 }
+  claim are_spaced(@column_dividers, @request.width, @request.thickness)
+  claim are_spaced(@row_dividers, @request.depth, @request.thickness)
+  claim follow(@column_dividers, @request.columns, @request.width, @request.thickness)
+  claim follow(@row_dividers, @request.rows, @request.depth, @request.thickness)
+  claim @divider_height <= @request.height
+  claim @up_dividers.suit(@divider_height, @request.thickness)
   claim @along_width.suit(@request.width, @request.thickness)
   claim @along_depth.suit(@request.depth, @request.thickness)
   claim @up_walls.suit(@request.height, @request.thickness)
@@ -39,11 +69,23 @@ pub type Box {
 pub fn Box.new(request: Request) -> Box {
   claim if succeeds { result.request == request }
 
+  Request { width, depth, height, thickness, .. } = request
+  divider_height = request.divider_height else height
+  if divider_height > height { fail Refusal.dividers_too_tall }
+
   Box {
     request,
-    along_width: fingers_for(request, :width, request.width),
-    along_depth: fingers_for(request, :depth, request.depth),
-    up_walls: fingers_for(request, :height, request.height),
+    divider_height,
+    along_width: fingers_for(request, :width, width),
+    along_depth: fingers_for(request, :depth, depth),
+    up_walls: fingers_for(request, :height, height),
+    up_dividers: fingers_for(request, :divider_height, divider_height),
+    column_dividers: compartments.place_dividers(request.columns, width, thickness) catch misfit {
+      fail Refusal.columns(misfit)
+    },
+    row_dividers: compartments.place_dividers(request.rows, depth, thickness) catch misfit {
+      fail Refusal.rows(misfit)
+    },
   }
 }
 
@@ -52,7 +94,12 @@ fn fingers_for(request: Request, dimension: Dimension, edge: EdgeLength) -> Fing
     else fail Refusal.too_short(dimension, 3 * request.thickness)
 }
 
-pub fn Box.parts(self) -> List<Part> { [:floor, :front, :back, :left, :right] }
+pub fn Box.parts(self) -> List<Part> {
+  var parts: List<Part> = [:floor, :front, :back, :left, :right]
+  for at in @column_dividers { parts.push(:column_divider(at)) }
+  for at in @row_dividers { parts.push(:row_divider(at)) }
+  parts
+}
 
 pub fn Box.outside(self) -> Block {
   Request { width, depth, height, thickness, .. } = @request
@@ -65,26 +112,41 @@ pub fn Box.outside(self) -> Block {
 
 fn Box.blank(self, part: Part) -> Block {
   outside = @outside()
+  thickness = @request.thickness
   match part {
     :floor => Block { ..outside, z: Span(outside.z.low, 0) }
     :front => Block { ..outside, y: Span(outside.y.low, 0) }
     :back => Block { ..outside, y: Span(@request.depth, outside.y.high) }
     :left => Block { ..outside, x: Span(outside.x.low, 0) }
     :right => Block { ..outside, x: Span(@request.width, outside.x.high) }
+    :column_divider(at) => Block {
+      ..outside,
+      x: Span(at, at + thickness),
+      z: Span(0, @divider_height),
+    }
+    :row_divider(at) => Block {
+      ..outside,
+      y: Span(at, at + thickness),
+      z: Span(0, @divider_height),
+    }
   }
 }
 
 // The seam between two parts, if they meet and `leader` is the one that keeps its ends. The front
-// and the back lead in all of their seams, so they own every corner.
+// and the back lead in all of their seams, so they own every corner. A wall leads a divider, so the
+// gaps for its tabs are holes and not notches.
 fn Box.seam(self, leader: Part, follower: Part) -> Seam? {
-  (along, fingers) = match (leader, follower) {
+  (along, division) = match (leader, follower) {
     (:front | :back, :left | :right) => (Axis.z, @up_walls)
     (:front | :back, :floor) => (Axis.x, @along_width)
     (:left | :right, :floor) => (Axis.y, @along_depth)
+    (:front | :back, :column_divider(_)) => (Axis.z, @up_dividers)
+    (:left | :right, :row_divider(_)) => (Axis.z, @up_dividers)
+    (:column_divider(_), :row_divider(_)) => (Axis.z, fingers.halves(@divider_height))
     else => return none
   }
 
-  Seam { strip: @blank(leader).shared_with(@blank(follower)), along, fingers }
+  Seam { strip: @blank(leader).shared_with(@blank(follower)), along, fingers: division }
 }
 
 pub fn Box.joint(self, part: Part, mate: Part) -> Joint? {

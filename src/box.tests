@@ -35,3 +35,24 @@ test "an edge that's too short for three fingers is refused" {
   expect Box(Request { ..tray, depth: 0 }) fails :too_short(:depth, 9000)
   expect Box(Request { ..tray, height: 8999 }) fails :too_short(:height, 9000)
 }
+
+const divided = Request { ..tray, columns: [10_000, none], rows: [5000, none] }
+
+test "crossing dividers are slotted halfway, one from above and one from below" {
+  box = Box(divided)
+  expect owners(box, 11, 6, each(0, 4)) == [:column_divider(10_000)]
+  expect owners(box, 11, 6, each(5, 8)) == [:row_divider(5000)]
+}
+
+test "a divider's tab fills a hole in the wall" {
+  box = Box(divided)
+  expect owners(box, 11, -1, each(3, 5)) == [:column_divider(10_000)]
+  expect owners(box, 11, -1, each(2, 6)) == [:front]
+  expect owners(box, 31, 6, 4) == [:row_divider(5000)]
+}
+
+test "dividers that don't fit are refused" {
+  expect Box(Request { ..divided, divider_height: 9001 }) fails :dividers_too_tall
+  expect Box(Request { ..divided, divider_height: 8999 }) fails :too_short(:divider_height, 9000)
+  expect Box(Request { ..divided, depth: 10_000 }) fails :rows(:needs(11_000))
+}

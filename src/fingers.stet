@@ -25,6 +25,9 @@ pub fn choose(edge: EdgeLength, thickness: Thickness, wanted_width: Length) -> F
   Fingers { start: edge % count / 2, width: edge / count, count }
 }
 
+// Where two dividers cross, each keeps one half and has a slot in the other.
+pub fn halves(height: EdgeLength) -> Fingers { Fingers { start: 0, width: height / 2, count: 2 } }
+
 // The rule for an edge that runs from 0: an odd number of whole fingers, none of them narrower than
 // the material is thick.
 pub spec fn Fingers.suit(self, edge: Int, thickness: Int) -> Bool {

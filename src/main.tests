@@ -29,6 +29,17 @@ test "a box that can't be made is refused, and nothing is written" with scenario
   })
 }
 
+test "compartments that don't fit are refused" with scenarios {
+  with_tool(() => {
+    expect run_command("30x20x9 -t 3 -k 0 -c 6")
+      == refusal(1, "the columns need 33 mm with their dividers, which is more than the box has")
+    expect run_command("30x20x9 -t 3 -k 0 -r 8,8.5")
+      == refusal(1, "the rows leave 0.5 mm unused: make one of them auto")
+    expect run_command("30x20x9 -t 3 -k 0 -r 2,auto")
+      == refusal(1, "the rows can't be narrower than the sheet is thick, 3 mm")
+  })
+}
+
 test "a wrong command line is refused" with scenarios {
   (arguments, complaint) = each(
     ("30x20 -t 3 -k 0", "three lengths"),
@@ -36,6 +47,9 @@ test "a wrong command line is refused" with scenarios {
     ("30x20x9 -t 3", "--kerf is needed"),
     ("30x20x9 -t 3 -k -0.1", "from 0 to 10000"),
     ("30x20x9 -t 0 -k 0", "--thickness has to be at least 0.1"),
+    ("30x20x9 -t 3 -k 0 --rows 0", "a count from 1"),
+    ("30x20x9 -t 3 -k 0 --rows 99999999999", "a count from 1"),
+    ("30x20x9 -t 3 -k 0 --columns 10,,auto", "two or more sizes"),
     ("30x20x9 -t 3 -k 3", "--kerf has to be less than --thickness"),
   )
 

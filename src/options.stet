@@ -1,6 +1,7 @@
 // The command line.
 import cli
 import ./box { Request }
+import ./compartments { Layout }
 import ./length { Length, Thickness, mm }
 
 // Draws the panels of a finger-jointed box as SVG, for a laser cutter. Lengths are in millimetres.
@@ -8,8 +9,12 @@ pub data Options {
   size: Inside,        // the inside size, such as 120x80x40
   thickness: Measure,  // the sheet's thickness, as you measured it
   kerf: Measure,       // the width of the sliver that the laser burns away
-  finger: Measure?,    // the finger width to aim for (default: 3 thicknesses, and at least 10)
-  out: cli.File?,      // where to save the SVG (default: print it)
+  // how many compartments from left to right, or their widths, as in 30,auto,25
+  columns: Compartments?,
+  rows: Compartments?,  // the same, from front to back
+  divider_height: Measure?,  // how tall the dividers are (default: the inside height)
+  finger: Measure?,  // the finger width to aim for (default: 3 thicknesses, and at least 10)
+  out: cli.File?,  // where to save the SVG (default: print it)
 }
   where thickness.length >= mm / 10, "--thickness has to be at least 0.1",
     kerf.length < thickness.length,
@@ -19,6 +24,9 @@ pub Options is cli.Cli {
   size as "WIDTHxDEPTHxHEIGHT",
   thickness as "-t --thickness MM",
   kerf as "-k --kerf MM",
+  columns as "-c --columns LAYOUT",
+  rows as "-r --rows LAYOUT",
+  divider_height as "--divider-height MM",
   finger as "--finger MM",
   out as "-o --out FILE"
 }
@@ -31,6 +39,9 @@ pub fn Options.request(self) -> Request {
     height: @size.height,
     thickness,
     finger_width: @finger?.length else max(3 * thickness, 10 * mm),
+    columns: @columns?.layout else [none],
+    rows: @rows?.layout else [none],
+    divider_height: @divider_height?.length,
   }
 }
 
@@ -64,5 +75,36 @@ pub Inside is FromText {
       depth: try length.read(depth),
       height: try length.read(height),
     }
+  }
+}
+
+pub data Compartments { layout: Layout }
+
+// The most that fit in the longest box, with the thinnest sheet.
+const max_compartments = 50_000
+
+pub Compartments is Shown {
+  fn text(self) -> Text {
+    if @layout.all(size => size is none) { return "{@layout.size}" }
+    @layout.map(size => size.map(given => length.show(given)) else "auto").join(",")
+  }
+}
+
+pub Compartments is FromText {
+  misfit = "must be a count from 1 to 50000, or two or more sizes, such as 30,auto,25"
+
+  fn read(text: Str) -> Compartments? {
+    if not text.contains(",") {
+      count = try text.to_int()
+      if not (1 <= count <= max_compartments) { return none }
+      return Compartments { layout: List.filled(count, none) }
+    }
+
+    var layout = List<Length?>()
+    for word in text.split(',') {
+      layout.push(if word == "auto" { none } else { some(try length.read(word)) })
+    }
+
+    Compartments { layout }
   }
 }
