@@ -13,7 +13,10 @@ type Extra = Int where 0 <= it <= 900
 // The compartments along one side. If `is_auto`, the command works out the size of the first.
 data Side { first: Extra, second: Extra?, third: Extra?, is_auto: Bool }
 
+type Style = open | closed | lift
+
 data Order {
+  lid: Style,
   gauge: Gauge,
   kerf_share: Share,
   sides: [Side; 2],
@@ -58,7 +61,7 @@ fn typed(length: Int) -> Text {
 fn Order.command(self) -> Text {
   size = @inside().map(length => typed(length)).join("x")
   var command = "{size} -t {typed(@thickness())} -k {typed(@kerf())}"
-  command += " --finger {typed(@scaled(@finger))}"
+  command += " --lid {@lid.name} --finger {typed(@scaled(@finger))}"
   if @headroom is not none { command += " --divider-height {typed(@divider_top())}" }
   for axis, option in ["--columns", "--rows"] {
     var sizes = @compartments(axis).map(length => typed(length))
@@ -69,17 +72,34 @@ fn Order.command(self) -> Text {
   command
 }
 
+fn Order.play(self) -> Int { @scaled(10) }
+
+fn Order.rim(self) -> Int {
+  @inside()[2] + if @lid == :open { 0 } else { @thickness() }
+}
+
 // Where each piece belongs, with its drawn face turned inward.
 fn Order.poses(self) -> Map<Text, Pose> {
   [w, d, h] = @inside()
   t = @thickness()
+  rim = @rim()
+  play = @play()
   var poses: Map<Text, Pose> = Map.of_pairs([
     ("floor", Pose { corner: [-t, d + t, -t], across: :right, down: :front }),
-    ("front", Pose { corner: [w + t, -t, h], across: :left, down: :down }),
-    ("back", Pose { corner: [-t, d, h], across: :right, down: :down }),
-    ("left", Pose { corner: [-t, -t, h], across: :back, down: :down }),
-    ("right", Pose { corner: [w, d + t, h], across: :front, down: :down }),
+    ("front", Pose { corner: [w + t, -t, rim], across: :left, down: :down }),
+    ("back", Pose { corner: [-t, d, rim], across: :right, down: :down }),
+    ("left", Pose { corner: [-t, -t, rim], across: :back, down: :down }),
+    ("right", Pose { corner: [w, d + t, rim], across: :front, down: :down }),
   ])
+
+  match @lid {
+    :open => {}
+    :closed => poses["top"] = Pose { corner: [-t, -t, h], across: :right, down: :back }
+    :lift => {
+      poses["plug"] = Pose { corner: [play, play, h], across: :right, down: :back }
+      poses["cover"] = Pose { corner: [-t, -t, rim], across: :right, down: :back }
+    }
+  }
 
   for x in @dividers(0) {
     poses["column-divider-at-{typed(x)}"] = Pose {
@@ -105,9 +125,25 @@ fn Order.is_solid(self, point: [Int; 3]) -> Bool {
   [w, d, h] = @inside()
   [x, y, z] = point
   t = @thickness()
-  if not (-t < x < w + t and -t < y < d + t and -t < z < h) { return false }
+  if z > h { return @is_solid_above(x, y, z - h) }
+  if not (-t < x < w + t and -t < y < d + t and -t < z) { return false }
   if not (0 < x < w and 0 < y < d and 0 < z) { return true }
   z < @divider_top() and [0, 1].any(axis => @dividers(axis).any(at => at < point[axis] < at + t))
+}
+
+// The same, for a point that's `rise` above the inside height.
+fn Order.is_solid_above(self, x: Int, y: Int, rise: Int) -> Bool {
+  [w, d, _] = @inside()
+  t = @thickness()
+  play = @play()
+  is_over_box = -t < x < w + t and -t < y < d + t
+  is_over_wall = is_over_box and not (0 < x < w and 0 < y < d)
+  match @lid {
+    :open => false
+    :closed => is_over_box and rise < t
+    :lift if rise < t => is_over_wall or (play < x < w - play and play < y < d - play)
+    :lift => is_over_box and rise < 2 * t
+  }
 }
 
 fn draw(command: Str) -> List<Drawn> {
@@ -163,9 +199,13 @@ test "each edge has an odd number of fingers, none narrower than the sheet is th
   assembly = order.build()
   [w, d, h] = order.inside()
   var edges = List<([Int; 3], Int, Int)>()
-  for y in [-1, d + 1] { edges.push(([0, y, -1], 0, w)) }
+  for z in [-1, h + 1] {
+    if z > h and order.lid != :closed { continue }
+    for y in [-1, d + 1] { edges.push(([0, y, z], 0, w)) }
+    for x in [-1, w + 1] { edges.push(([x, 0, z], 1, d)) }
+  }
+
   for x in [-1, w + 1] {
-    edges.push(([x, 0, -1], 1, d))
     for y in [-1, d + 1] { edges.push(([x, y, 0], 2, h)) }
   }
 

@@ -6,19 +6,32 @@ import ./length { Length, Thickness }
 import ./panel { Joint, Panel, Seam }
 import ./space { Axis, Block, Point, Span }
 
+pub type Lid = open | closed | lift
+
 pub data Request {
   width: Length,
   depth: Length,
   height: Length,
   thickness: Thickness,
   finger_width: Length,
+  lid: Lid = :open,
   columns: Layout = [none],        // From left to right.
   rows: Layout = [none],           // From front to back.
   divider_height: Length? = none,  // They're as tall as the inside unless this is given.
 }
 
 // A divider is known by the distance to it from the left wall, or from the front.
-pub type Part = floor | front | back | left | right | column_divider(Length) | row_divider(Length)
+pub type Part =
+  | floor
+  | front
+  | back
+  | left
+  | right
+  | top    // A closed box's, with fingers all round.
+  | cover  // A lift-off lid, which rests on the walls.
+  | plug   // It's glued under the cover, and keeps that from sliding off.
+  | column_divider(Length)
+  | row_divider(Length)
 
 pub table Dimension | words: Str {
   width             | "width"
@@ -96,29 +109,55 @@ fn fingers_for(request: Request, dimension: Dimension, edge: EdgeLength) -> Fing
 
 pub fn Box.parts(self) -> List<Part> {
   var parts: List<Part> = [:floor, :front, :back, :left, :right]
+  match @request.lid {
+    :open => {}
+    :closed => parts.push(:top)
+    :lift => parts.extend([:cover, :plug])
+  }
+
   for at in @column_dividers { parts.push(:column_divider(at)) }
   for at in @row_dividers { parts.push(:row_divider(at)) }
   parts
 }
 
+// The room that a moving part is given, so that it doesn't bind.
+fn Request.play(self) -> Length { @thickness / 10 }
+
+// The walls grow by whatever the lid takes up, which leaves the inside height as it was asked for.
+fn Request.wall_top(self) -> EdgeLength {
+  match @lid {
+    :open => @height
+    :closed | :lift => @height + @thickness
+  }
+}
+
+// The block that the floor and the walls stand in.
 pub fn Box.outside(self) -> Block {
-  Request { width, depth, height, thickness, .. } = @request
+  Request { width, depth, thickness, .. } = @request
   Block {
     x: Span(-thickness, width + thickness),
     y: Span(-thickness, depth + thickness),
-    z: Span(-thickness, height),
+    z: Span(-thickness, @request.wall_top()),
   }
 }
 
 fn Box.blank(self, part: Part) -> Block {
   outside = @outside()
-  thickness = @request.thickness
+  Request { width, depth, height, thickness, .. } = @request
+  play = @request.play()
   match part {
     :floor => Block { ..outside, z: Span(outside.z.low, 0) }
     :front => Block { ..outside, y: Span(outside.y.low, 0) }
-    :back => Block { ..outside, y: Span(@request.depth, outside.y.high) }
+    :back => Block { ..outside, y: Span(depth, outside.y.high) }
     :left => Block { ..outside, x: Span(outside.x.low, 0) }
-    :right => Block { ..outside, x: Span(@request.width, outside.x.high) }
+    :right => Block { ..outside, x: Span(width, outside.x.high) }
+    :top => Block { ..outside, z: Span(height, height + thickness) }
+    :cover => Block { ..outside, z: Span(outside.z.high, outside.z.high + thickness) }
+    :plug => Block {
+      x: Span(play, width - play),
+      y: Span(play, depth - play),
+      z: Span(height, height + thickness),
+    }
     :column_divider(at) => Block {
       ..outside,
       x: Span(at, at + thickness),
@@ -138,8 +177,8 @@ fn Box.blank(self, part: Part) -> Block {
 fn Box.seam(self, leader: Part, follower: Part) -> Seam? {
   (along, division) = match (leader, follower) {
     (:front | :back, :left | :right) => (Axis.z, @up_walls)
-    (:front | :back, :floor) => (Axis.x, @along_width)
-    (:left | :right, :floor) => (Axis.y, @along_depth)
+    (:front | :back, :floor | :top) => (Axis.x, @along_width)
+    (:left | :right, :floor | :top) => (Axis.y, @along_depth)
     (:front | :back, :column_divider(_)) => (Axis.z, @up_dividers)
     (:left | :right, :row_divider(_)) => (Axis.z, @up_dividers)
     (:column_divider(_), :row_divider(_)) => (Axis.z, fingers.halves(@divider_height))

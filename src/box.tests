@@ -56,3 +56,17 @@ test "dividers that don't fit are refused" {
   expect Box(Request { ..divided, divider_height: 8999 }) fails :too_short(:divider_height, 9000)
   expect Box(Request { ..divided, depth: 10_000 }) fails :rows(:needs(11_000))
 }
+
+test "a closed box's upper corners belong to the front and the back too" {
+  box = Box(Request { ..tray, lid: :closed })
+  x = each(-1, 30)
+  expect owners(box, x, -1, 9) == [:front]
+  expect owners(box, x, 20, 9) == [:back]
+}
+
+test "a lift-off lid's plug sits above the inside height" {
+  box = Box(Request { ..tray, lid: :lift })
+  expect owners(box, 15, 10, 8).is_empty()
+  expect owners(box, 15, 10, 9) == [:plug]
+  expect owners(box, 15, 10, 12) == [:cover]
+}

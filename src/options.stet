@@ -1,6 +1,6 @@
 // The command line.
 import cli
-import ./box { Request }
+import ./box { Lid, Request }
 import ./compartments { Layout }
 import ./length { Length, Thickness, mm }
 
@@ -10,6 +10,7 @@ pub data Options {
   thickness: Measure,  // the sheet's thickness, as you measured it
   kerf: Measure,       // the width of the sliver that the laser burns away
   // how many compartments from left to right, or their widths, as in 30,auto,25
+  lid: Lid = :open,    // none, jointed on, or one that lifts off
   columns: Compartments?,
   rows: Compartments?,  // the same, from front to back
   divider_height: Measure?,  // how tall the dividers are (default: the inside height)
@@ -24,6 +25,7 @@ pub Options is cli.Cli {
   size as "WIDTHxDEPTHxHEIGHT",
   thickness as "-t --thickness MM",
   kerf as "-k --kerf MM",
+  lid as "-l --lid",
   columns as "-c --columns LAYOUT",
   rows as "-r --rows LAYOUT",
   divider_height as "--divider-height MM",
@@ -39,6 +41,7 @@ pub fn Options.request(self) -> Request {
     height: @size.height,
     thickness,
     finger_width: @finger?.length else max(3 * thickness, 10 * mm),
+    lid: @lid,
     columns: @columns?.layout else [none],
     rows: @rows?.layout else [none],
     divider_height: @divider_height?.length,
