@@ -13,7 +13,7 @@ type Extra = Int where 0 <= it <= 900
 // The compartments along one side. If `is_auto`, the command works out the size of the first.
 data Side { first: Extra, second: Extra?, third: Extra?, is_auto: Bool }
 
-type Style = open | closed | lift
+type Style = open | closed | lift | slide
 
 data Order {
   lid: Style,
@@ -75,7 +75,13 @@ fn Order.command(self) -> Text {
 fn Order.play(self) -> Int { @scaled(10) }
 
 fn Order.rim(self) -> Int {
-  @inside()[2] + if @lid == :open { 0 } else { @thickness() }
+  rise = match @lid {
+    :open => 0
+    :closed | :lift => @thickness()
+    :slide => 4 * @thickness() + @play()
+  }
+
+  @inside()[2] + rise
 }
 
 // Where each piece belongs, with its drawn face turned inward.
@@ -84,9 +90,10 @@ fn Order.poses(self) -> Map<Text, Pose> {
   t = @thickness()
   rim = @rim()
   play = @play()
+  front_rim = if @lid == :slide { h } else { rim }
   var poses: Map<Text, Pose> = Map.of_pairs([
     ("floor", Pose { corner: [-t, d + t, -t], across: :right, down: :front }),
-    ("front", Pose { corner: [w + t, -t, rim], across: :left, down: :down }),
+    ("front", Pose { corner: [w + t, -t, front_rim], across: :left, down: :down }),
     ("back", Pose { corner: [-t, d, rim], across: :right, down: :down }),
     ("left", Pose { corner: [-t, -t, rim], across: :back, down: :down }),
     ("right", Pose { corner: [w, d + t, rim], across: :front, down: :down }),
@@ -95,6 +102,7 @@ fn Order.poses(self) -> Map<Text, Pose> {
   match @lid {
     :open => {}
     :closed => poses["top"] = Pose { corner: [-t, -t, h], across: :right, down: :back }
+    :slide => poses["slider"] = Pose { corner: [-t, -4 * t, h], across: :right, down: :back }
     :lift => {
       poses["plug"] = Pose { corner: [play, play, h], across: :right, down: :back }
       poses["cover"] = Pose { corner: [-t, -t, rim], across: :right, down: :back }
@@ -143,6 +151,15 @@ fn Order.is_solid_above(self, x: Int, y: Int, rise: Int) -> Bool {
     :closed => is_over_box and rise < t
     :lift if rise < t => is_over_wall or (play < x < w - play and play < y < d - play)
     :lift => is_over_box and rise < 2 * t
+    :slide => {
+      slot_end = d - max(2 * t, d / micrometre / 8 * micrometre)
+      third = w / micrometre / 3 * micrometre
+      is_slot = y < slot_end and rise < t + play
+      is_wall = is_over_wall and (x < 0 or x > w or y > d) and rise < 4 * t + play and not is_slot
+      is_handle = third < x < w - third and -4 * t < y < -t
+      is_lid = is_over_box and (y < slot_end or (play < x < w - play and y < d))
+      is_wall or (rise < t and (is_lid or is_handle))
+    }
   }
 }
 
@@ -179,9 +196,10 @@ fn probes(assembly: Assembly, order: Order, axis: Int) -> List<Int> {
 }
 
 test "the pieces fill the ordered box exactly once, corners included, and nothing else" (
-  order: Order,
+  generated: Order,
 ) with scenarios {
   set_time_limit(120s)
+  order = Order { ..generated, lid: each(Style.all) }
   assembly = order.build()
   ys = probes(assembly, order, 1)
   zs = probes(assembly, order, 2)
@@ -194,8 +212,10 @@ test "the pieces fill the ordered box exactly once, corners included, and nothin
   }
 }
 
-test "each edge has an odd number of fingers, none narrower than the sheet is thick" (order: Order)
-    with scenarios {
+test "each edge has an odd number of fingers, none narrower than the sheet is thick" (
+  generated: Order,
+) with scenarios {
+  order = Order { ..generated, lid: each(Style.all) }
   assembly = order.build()
   [w, d, h] = order.inside()
   var edges = List<([Int; 3], Int, Int)>()
@@ -206,7 +226,8 @@ test "each edge has an odd number of fingers, none narrower than the sheet is th
   }
 
   for x in [-1, w + 1] {
-    for y in [-1, d + 1] { edges.push(([x, y, 0], 2, h)) }
+    edges.push(([x, -1, 0], 2, h))
+    edges.push(([x, d + 1, 0], 2, if order.lid == :slide { order.rim() } else { h }))
   }
 
   for x in order.dividers(0) {

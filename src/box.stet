@@ -1,12 +1,14 @@
 // Turns a request into panels. Every panel starts as a blank that reaches the outside of the box,
 // and wherever two blanks overlap, a seam shares the overlap out.
+part guarantees
+
 import ./compartments { Layout, Misfit, are_spaced, follow }
 import ./fingers { EdgeLength, Fingers }
 import ./length { Length, Thickness }
 import ./panel { Joint, Panel, Seam }
 import ./space { Axis, Block, Point, Span }
 
-pub type Lid = open | closed | lift
+pub type Lid = open | closed | lift | slide
 
 pub data Request {
   width: Length,
@@ -27,9 +29,10 @@ pub type Part =
   | back
   | left
   | right
-  | top    // A closed box's, with fingers all round.
-  | cover  // A lift-off lid, which rests on the walls.
-  | plug   // It's glued under the cover, and keeps that from sliding off.
+  | top     // A closed box's, with fingers all round.
+  | cover   // A lift-off lid, which rests on the walls.
+  | plug    // It's glued under the cover, and keeps that from sliding off.
+  | slider  // A sliding lid, which runs over the front, in a slot in each side.
   | column_divider(Length)
   | row_divider(Length)
 
@@ -66,18 +69,21 @@ pub type Box {
   divider_height: Length,
   along_width: Fingers,
   along_depth: Fingers,
-  up_walls: Fingers,
+  up_front: Fingers,
+  up_back: Fingers,
   up_dividers: Fingers,
 }
   claim are_spaced(@column_dividers, @request.width, @request.thickness)
   claim are_spaced(@row_dividers, @request.depth, @request.thickness)
   claim follow(@column_dividers, @request.columns, @request.width, @request.thickness)
   claim follow(@row_dividers, @request.rows, @request.depth, @request.thickness)
+  claim @divider_height == (@request.divider_height else @request.height)
   claim @divider_height <= @request.height
   claim @up_dividers.suit(@divider_height, @request.thickness)
   claim @along_width.suit(@request.width, @request.thickness)
   claim @along_depth.suit(@request.depth, @request.thickness)
-  claim @up_walls.suit(@request.height, @request.thickness)
+  claim @up_front.suit(@request.height, @request.thickness)
+  claim @up_back.suit(@request.back_edge(), @request.thickness)
 
 pub fn Box.new(request: Request) -> Box {
   claim if succeeds { result.request == request }
@@ -91,7 +97,8 @@ pub fn Box.new(request: Request) -> Box {
     divider_height,
     along_width: fingers_for(request, :width, width),
     along_depth: fingers_for(request, :depth, depth),
-    up_walls: fingers_for(request, :height, height),
+    up_front: fingers_for(request, :height, height),
+    up_back: fingers_for(request, :height, request.back_edge()),
     up_dividers: fingers_for(request, :divider_height, divider_height),
     column_dividers: compartments.place_dividers(request.columns, width, thickness) catch misfit {
       fail Refusal.columns(misfit)
@@ -107,12 +114,26 @@ fn fingers_for(request: Request, dimension: Dimension, edge: EdgeLength) -> Fing
     else fail Refusal.too_short(dimension, 3 * request.thickness)
 }
 
+spec fn Box.includes(self, part: Part) -> Bool {
+  match part {
+    :floor | :front | :back | :left | :right => true
+    :top => @request.lid == :closed
+    :cover | :plug => @request.lid == :lift
+    :slider => @request.lid == :slide
+    :column_divider(at) => @column_dividers.has(at)
+    :row_divider(at) => @row_dividers.has(at)
+  }
+}
+
 pub fn Box.parts(self) -> List<Part> {
+  claim every part: Part { result.has(part) == @includes(part) }
+
   var parts: List<Part> = [:floor, :front, :back, :left, :right]
   match @request.lid {
     :open => {}
     :closed => parts.push(:top)
     :lift => parts.extend([:cover, :plug])
+    :slide => parts.push(:slider)
   }
 
   for at in @column_dividers { parts.push(:column_divider(at)) }
@@ -128,8 +149,19 @@ fn Request.wall_top(self) -> EdgeLength {
   match @lid {
     :open => @height
     :closed | :lift => @height + @thickness
+    :slide => @slot().high + 3 * @thickness  // The rail above the slot holds the lid down.
   }
 }
+
+// How far the fingers go up the back corners. They hold a sliding lid's rails too.
+fn Request.back_edge(self) -> EdgeLength {
+  if @lid == :slide { @wall_top() } else { @height }
+}
+
+fn Request.slot(self) -> Span { Span(@height, @height + @thickness + @play()) }
+
+// The slots stop short of the back, which leaves each rail attached to its wall.
+fn Request.slot_end(self) -> Int { @depth - max(2 * @thickness, @depth / 8) }
 
 // The block that the floor and the walls stand in.
 pub fn Box.outside(self) -> Block {
@@ -147,6 +179,11 @@ fn Box.blank(self, part: Part) -> Block {
   play = @request.play()
   match part {
     :floor => Block { ..outside, z: Span(outside.z.low, 0) }
+    :front if @request.lid == :slide => Block {
+      ..outside,
+      y: Span(outside.y.low, 0),
+      z: Span(outside.z.low, height),
+    }
     :front => Block { ..outside, y: Span(outside.y.low, 0) }
     :back => Block { ..outside, y: Span(depth, outside.y.high) }
     :left => Block { ..outside, x: Span(outside.x.low, 0) }
@@ -156,6 +193,12 @@ fn Box.blank(self, part: Part) -> Block {
     :plug => Block {
       x: Span(play, width - play),
       y: Span(play, depth - play),
+      z: Span(height, height + thickness),
+    }
+    // It sticks out at the front, for a handle.
+    :slider => Block {
+      ..outside,
+      y: Span(-4 * thickness, depth),
       z: Span(height, height + thickness),
     }
     :column_divider(at) => Block {
@@ -171,12 +214,37 @@ fn Box.blank(self, part: Part) -> Block {
   }
 }
 
+// Only a sliding lid and its slots need more cut away than their joints' gaps.
+fn Box.cutouts(self, part: Part) -> List<Block> {
+  Request { width, depth, thickness, .. } = @request
+  blank = @blank(part)
+  play = @request.play()
+  slot_end = @request.slot_end()
+  match part {
+    :left | :right if @request.lid == :slide => [
+      Block { ..blank, y: Span(blank.y.low, slot_end), z: @request.slot() },
+    ]
+    :slider => {
+      beside_handle = Span(blank.y.low, -thickness)
+      behind_slot = Span(slot_end, depth)
+      [
+        Block { ..blank, x: Span(blank.x.low, width / 3), y: beside_handle },
+        Block { ..blank, x: Span(width - width / 3, blank.x.high), y: beside_handle },
+        Block { ..blank, x: Span(blank.x.low, play), y: behind_slot },
+        Block { ..blank, x: Span(width - play, blank.x.high), y: behind_slot },
+      ]
+    }
+    else => []
+  }
+}
+
 // The seam between two parts, if they meet and `leader` is the one that keeps its ends. The front
 // and the back lead in all of their seams, so they own every corner. A wall leads a divider, so the
 // gaps for its tabs are holes and not notches.
 fn Box.seam(self, leader: Part, follower: Part) -> Seam? {
   (along, division) = match (leader, follower) {
-    (:front | :back, :left | :right) => (Axis.z, @up_walls)
+    (:front, :left | :right) => (Axis.z, @up_front)
+    (:back, :left | :right) => (Axis.z, @up_back)
     (:front | :back, :floor | :top) => (Axis.x, @along_width)
     (:left | :right, :floor | :top) => (Axis.y, @along_depth)
     (:front | :back, :column_divider(_)) => (Axis.z, @up_dividers)
@@ -193,6 +261,25 @@ pub fn Box.joint(self, part: Part, mate: Part) -> Joint? {
   Joint { seam: try @seam(mate, part), is_leading: false }
 }
 
+// Whether a part keeps a point of its blank, and doesn't give it up to a mate.
+spec fn Box.keeps(self, part: Part, point: Point) -> Bool {
+  @blank(part).has(point)
+    and not @cutouts(part).any(cutout => cutout.has(point))
+    and every mate: Part {
+      if @includes(mate) { not @yields(part, mate, point) }
+    }
+}
+
+spec fn Box.yields(self, part: Part, mate: Part, point: Point) -> Bool {
+  @joint(part, mate) is some(joint) and joint.yields(point)
+}
+
 pub fn Box.panel(self, part: Part) -> Panel {
-  Panel { blank: @blank(part), joints: @parts().filter_map(mate => @joint(part, mate)) }
+  claim every point: Point { result.has(point) == @keeps(part, point) }
+
+  Panel {
+    blank: @blank(part),
+    cutouts: @cutouts(part),
+    joints: @parts().filter_map(mate => @joint(part, mate)),
+  }
 }

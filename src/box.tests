@@ -70,3 +70,12 @@ test "a lift-off lid's plug sits above the inside height" {
   expect owners(box, 15, 10, 9) == [:plug]
   expect owners(box, 15, 10, 12) == [:cover]
 }
+
+test "a sliding lid runs over the front, and under a rail in each side" {
+  box = Box(Request { ..tray, lid: :slide })
+  expect owners(box, -1, -1, 8) == [:front]
+  expect owners(box, -1, each(-1, 13), 9) == [:slider]
+  expect owners(box, -1, 13, 12).is_empty()
+  expect owners(box, -1, 13, 13) == [:left]
+  expect owners(box, -1, 14, 9) == [:left]
+}

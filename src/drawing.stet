@@ -17,10 +17,10 @@ fn name(part: Part) -> Text {
 
 // Panels are drawn from inside the box, so the face that the laser marks is hidden.
 table view(part: Part) -> View {
-  :floor                      => :from_above
-  :top or :cover or :plug     => :from_below
-  :front                      => :from_back
-  :back or :row_divider(_)    => :from_front
-  :left or :column_divider(_) => :from_right
-  :right                      => :from_left
+  :floor                             => :from_above
+  :top or :cover or :plug or :slider => :from_below
+  :front                             => :from_back
+  :back or :row_divider(_)           => :from_front
+  :left or :column_divider(_)        => :from_right
+  :right                             => :from_left
 }

@@ -10,7 +10,7 @@ pub data Options {
   thickness: Measure,  // the sheet's thickness, as you measured it
   kerf: Measure,       // the width of the sliver that the laser burns away
   // how many compartments from left to right, or their widths, as in 30,auto,25
-  lid: Lid = :open,    // none, jointed on, or one that lifts off
+  lid: Lid = :open,    // no lid, or one that's jointed on, lifts off or slides
   columns: Compartments?,
   rows: Compartments?,  // the same, from front to back
   divider_height: Measure?,  // how tall the dividers are (default: the inside height)

@@ -1,0 +1,141 @@
+// What's proved of every box, once its panels are put together.
+part of box
+
+// No two panels claim the same spot.
+pub proof fn panels_never_clash(box: Box, a: Part, b: Part, point: Point) {
+  require box.parts().has(a), box.parts().has(b), a != b
+  claim not (box.panel(a).has(point) and box.panel(b).has(point))
+}
+
+// The floor, the walls and a closed top have no holes: a panel fills every gap in another.
+pub proof fn shell_is_whole(box: Box, point: Point) {
+  require is_in_shell(box.request, point)
+  claim any part in box.parts() { box.panel(part).has(point) }
+
+  end: Part = if point.y < 0 { :front } else { :back }
+  side: Part = if point.x < 0 { :left } else { :right }
+  level: Part = if point.z < 0 { :floor } else { :top }
+  at_end = not (0 <= point.y < box.request.depth)
+  at_side = not (0 <= point.x < box.request.width)
+  at_level = not (0 <= point.z < box.request.height)
+  owner = if at_end
+      and not (at_side and box.yields(end, side, point))
+      and not (at_level and box.yields(end, level, point)) {
+    end
+  } else if at_side and not (at_level and box.yields(side, level, point)) {
+    side
+  } else {
+    level
+  }
+
+  if is_in_corner(box.request, point) {
+    corners_have_an_owner(box, point)
+    prove box.includes(side) and box.includes(level) and box.keeps(end, point)
+    prove owner == end
+  }
+
+  prove box.includes(owner)
+
+  // That panel has the point, unless it has a hole there, which a divider's tab fills.
+  tab = box.parts().first_where(mate => is_divider(mate) and box.yields(owner, mate, point))
+  if tab is some(divider) {
+    prove box.keeps(divider, point)
+    prove box.parts().has(divider) and box.panel(divider).has(point)
+  } else {
+    prove every mate: Part {
+      if box.includes(mate) { not box.yields(owner, mate, point) }
+    } by {
+      cases mate
+    }
+
+    prove box.keeps(owner, point)
+    prove box.parts().has(owner) and box.panel(owner).has(point)
+  }
+}
+
+// Each corner belongs to the front or the back, and by `panels_never_clash` to nothing else.
+pub proof fn corners_have_an_owner(box: Box, point: Point) {
+  require is_in_corner(box.request, point)
+  claim box.panel(if point.y < 0 { :front } else { :back }).has(point)
+
+  owner: Part = if point.y < 0 { :front } else { :back }
+  prove every mate: Part {
+    if box.includes(mate) { not box.yields(owner, mate, point) }
+  } by {
+    cases mate
+  }
+
+  prove box.keeps(owner, point)
+}
+
+// Every seam has an odd number of fingers, apart from the two halves where dividers cross. None is
+// narrower than the sheet is thick, even without the corner that an end finger may take.
+pub proof fn fingers_are_sound(box: Box, part: Part, mate: Part, index: Int) {
+  claim if box.joint(part, mate) is some(Joint { seam, .. }) {
+    (seam.fingers.count % 2 == 1 or (is_divider(part) and is_divider(mate)))
+      and if 0 <= index < seam.fingers.count {
+        finger = seam.finger(index).shared_with(between_corners(box)).on(seam.along)
+        finger.length() >= box.request.thickness
+      }
+  }
+}
+
+// Nothing but the dividers reaches into the space that was asked for.
+pub proof fn inside_is_clear(box: Box, part: Part, point: Point) {
+  require box.parts().has(part), is_inside(box.request, point)
+  claim if box.panel(part).has(point) { is_in_divider(box, point) }
+}
+
+// The dividers have no holes, even where they cross.
+pub proof fn dividers_are_whole(box: Box, point: Point) {
+  require is_inside(box.request, point), is_in_divider(box, point)
+  claim any part in box.parts() { box.panel(part).has(point) }
+
+  thickness = box.request.thickness
+  x = box.column_dividers.first_where(at => at <= point.x < at + thickness)
+  y = box.row_dividers.first_where(at => at <= point.y < at + thickness)
+  is_lower = point.z < box.divider_height / 2
+  if x is some(at) and (y is none or is_lower) {
+    prove box.keeps(:column_divider(at), point)
+    prove box.parts().has(:column_divider(at)) and box.panel(:column_divider(at)).has(point)
+  } else if y is some(at) {
+    prove box.keeps(:row_divider(at), point)
+    prove box.parts().has(:row_divider(at)) and box.panel(:row_divider(at)).has(point)
+  }
+}
+
+spec fn is_divider(part: Part) -> Bool { part is :column_divider(_) | :row_divider(_) }
+
+spec fn between_corners(box: Box) -> Block {
+  Request { width, depth, height, lid, .. } = box.request
+  top = if lid == :closed { Int(height) } else { box.outside().z.high }
+  Block { x: Span(0, width), y: Span(0, depth), z: Span(0, top) }
+}
+
+spec fn is_inside(request: Request, point: Point) -> Bool {
+  0 <= point.x < request.width and 0 <= point.y < request.depth and 0 <= point.z < request.height
+}
+
+// Within one thickness of the inside, but not above it unless the box is closed.
+spec fn is_in_shell(request: Request, point: Point) -> Bool {
+  thickness = request.thickness
+  top = if request.lid == :closed { request.height + thickness } else { Int(request.height) }
+  -thickness <= point.x < request.width + thickness
+    and -thickness <= point.y < request.depth + thickness
+    and -thickness <= point.z < top
+    and not is_inside(request, point)
+}
+
+spec fn is_in_corner(request: Request, point: Point) -> Bool {
+  is_in_shell(request, point)
+    and not (0 <= point.x < request.width)
+    and not (0 <= point.y < request.depth)
+    and not (0 <= point.z < request.height)
+}
+
+spec fn is_in_divider(box: Box, point: Point) -> Bool {
+  thickness = box.request.thickness
+  point.z < (box.request.divider_height else box.request.height)
+    and (box.column_dividers.any(at => at <= point.x < at + thickness)
+      or box.row_dividers.any(at => at <= point.y < at + thickness))
+}
