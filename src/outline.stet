@@ -5,6 +5,10 @@ import ./space { Span }
 pub data Spot { x: Int, y: Int }
 pub data Rect { x: Span, y: Span }
 
+pub fn Rect.middle(self) -> Spot { Spot { x: @x.middle(), y: @y.middle() } }
+
+pub fn Rect.overlaps(self, other: Rect) -> Bool { @x.overlaps(other.x) and @y.overlaps(other.y) }
+
 // The corners of a closed cut, in order, with the material on the right of someone who follows it.
 pub type Contour = List<Spot>
 

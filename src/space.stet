@@ -23,6 +23,12 @@ pub fn Span.new(low: Int, high: Int) -> Span { Span { low, high } }
 
 pub fn Span.length(self) -> Int { @high - @low }
 
+pub fn Span.middle(self) -> Int { @low + @length() / 2 }
+
+pub fn Span.inset(self, amount: Int) -> Span { Span(@low + amount, @high - amount) }
+
+pub fn Span.overlaps(self, other: Span) -> Bool { max(@low, other.low) < min(@high, other.high) }
+
 pub fn Span.has(self, position: Int) -> Bool { @low <= position < @high }
 
 pub fn Span.shared_with(self, other: Span) -> Span {
