@@ -182,6 +182,7 @@ fn Order.build(self) -> Assembly {
   var assembly = Assembly(@thickness(), @kerf())
   for drawn in pieces {
     expect drawn.is_one_piece()
+    expect drawn.keeps_its_engraving(@kerf())
     assembly.add(drawn, poses.get(drawn.id) else panic("every piece has a pose"))
   }
 

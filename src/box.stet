@@ -15,7 +15,7 @@ pub data Request {
   depth: Length,
   height: Length,
   thickness: Thickness,
-  finger_width: Length,
+  finger_width: EdgeLength,
   lid: Lid = :open,
   columns: Layout = [none],        // From left to right.
   rows: Layout = [none],           // From front to back.
@@ -162,6 +162,10 @@ fn Request.slot(self) -> Span { Span(@height, @height + @thickness + @play()) }
 
 // The slots stop short of the back, which leaves each rail attached to its wall.
 fn Request.slot_end(self) -> Int { @depth - max(2 * @thickness, @depth / 8) }
+
+pub fn Box.inside(self) -> Block {
+  Block { x: Span(0, @request.width), y: Span(0, @request.depth), z: Span(0, @request.height) }
+}
 
 // The block that the floor and the walls stand in.
 pub fn Box.outside(self) -> Block {

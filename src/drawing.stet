@@ -1,10 +1,76 @@
-// Draws every part of a box.
+// Draws every part of a box, with its assembly letters.
 import ./box { Box, Part }
+import ./labels { Label, Wish }
 import ./length { Length }
+import ./lettering
+import ./outline { Rect, Spot }
+import ./panel { Joint, Panel }
 import ./piece { Piece, View }
 
 pub fn pieces(box: Box, kerf: Length) -> List<Piece> {
-  box.parts().map(part => Piece(name(part), box.panel(part), view(part), kerf))
+  box.parts().map(part => {
+    panel = box.panel(part)
+    var engraving = letters(box, part).flat_map(label => label.strokes())
+
+    // The plug has no joints, so its outline shows where to glue it.
+    if part == :cover {
+      engraving.push(labels.frame(view(part).flatten(panel, box.panel(:plug).blank)))
+    }
+
+    Piece(name(part), panel, view(part), kerf, engraving)
+  })
+}
+
+// Beside each joint, the letter of the part that goes there. Then the part's own letter, framed.
+fn letters(box: Box, part: Part) -> List<Label> {
+  panel = box.panel(part)
+  side = view(part)
+  field = side.flatten(panel, panel.blank.shared_with(box.inside()))
+  bays = bays(panel, side, field)
+  var wishes = List<Wish>(), own_letter = ""
+  for index, mate in box.parts() {
+    if mate == part { own_letter = lettering.letter(index) }
+    joint = box.joint(part, mate) else continue
+    wishes.push(Wish {
+      text: lettering.letter(index),
+      spots: spots_beside(joint, panel, side, bays),
+    })
+  }
+
+  wishes.push(Wish {
+    text: own_letter,
+    is_framed: true,
+    spots: bays.map(x => Spot { x, y: field.y.middle() }),
+  })
+
+  labels.place(wishes, field, side.gaps(panel))
+}
+
+// The middle of each stretch of a panel that's between two upright seams, from the centre outward.
+fn bays(panel: Panel, side: View, field: Rect) -> List<Int> {
+  seams = panel.joints.filter_map(joint => {
+    if joint.seam.along == side.down { some(side.flatten(panel, joint.seam.strip).x) } else { none }
+  })
+
+  stretches = outline.subtract([field.x], seams.sorted_by(span => span.low))
+  stretches.map(span => span.middle()).sorted_by(x => (x - field.x.middle()).abs())
+}
+
+// A level seam's letter keeps away from the dividers, where it could be taken for theirs. An
+// upright seam's goes at its middle, or if that's a hole or a slot, on a finger that the panel
+// keeps.
+fn spots_beside(joint: Joint, panel: Panel, side: View, bays: [Int]) -> List<Spot> {
+  middle = side.flatten(panel, joint.seam.strip).middle()
+  if joint.seam.along == side.right { return bays.map(x => Spot { x, y: middle.y }) }
+
+  var spots: List<Spot> = [middle]
+  for index in 0..joint.seam.fingers.count {
+    if joint.keeps(index) {
+      spots.push(side.flatten(panel, joint.seam.finger(index)).middle())
+    }
+  }
+
+  spots.sorted_by(spot => (spot.y - middle.y).abs())
 }
 
 fn name(part: Part) -> Text {

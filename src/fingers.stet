@@ -1,5 +1,5 @@
 // Divides an edge into fingers, which the two panels that meet there take in turn.
-import ./length { Length, Thickness }
+import ./length { Thickness }
 import ./space { Span }
 
 // Room for the longest length, and for what a lid adds to a wall.
@@ -12,7 +12,7 @@ pub data Fingers { start: EdgeLength, width: Positive, count: Positive }
 
 // Returns the odd number of fingers that comes nearest to the wanted width. There are at least
 // three, since one would be a butt joint, so this returns none for an edge that's too short.
-pub fn choose(edge: EdgeLength, thickness: Thickness, wanted_width: Length) -> Fingers? {
+pub fn choose(edge: EdgeLength, thickness: Thickness, wanted_width: EdgeLength) -> Fingers? {
   claim (result is none) == (edge < 3 * thickness)
   claim if result is some(fingers) { fingers.suit(edge, thickness) }
 

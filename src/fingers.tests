@@ -1,3 +1,5 @@
+import ./length { Length }
+
 expect choose(90_000, 3000, 10_000) == Fingers { start: 0, width: 10_000, count: 9 }
 expect choose(100_000, 3000, 10_000) == Fingers { start: 5, width: 9090, count: 11 }
 

@@ -13,7 +13,7 @@ pub data Label { text: Text, is_framed: Bool, area: Rect, step: Int }
 // This makes ordinary letters 4.2 mm tall.
 const largest_step = 700
 
-// The clear space around the text, in steps. A frame runs through the middle of it.
+// The clear space around the text, in steps. A frame runs near its edge.
 const padding = 2
 
 // Places every label inside `field`, clear of the gaps and of each other. If they don't all fit,
@@ -63,7 +63,7 @@ pub fn Label.strokes(self) -> List<Stroke> {
   origin = Spot { x: @area.x.low + padding * @step, y: @area.y.low + padding * @step }
   var strokes = lettering.write(@text, origin, @step)
   if @is_framed {
-    inset = padding * @step / 2
+    inset = @step.ceil_div(2)
     strokes.push(frame(Rect { x: @area.x.inset(inset), y: @area.y.inset(inset) }))
   }
 

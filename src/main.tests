@@ -29,6 +29,15 @@ test "a box that can't be made is refused, and nothing is written" with scenario
   })
 }
 
+test "a sheet that's thicker than any box allows is refused" with scenarios {
+  with_tool(() => {
+    expect run_command("30x20x9 -t 3549 -k 0") == refusal(
+      1,
+      "the width has to be at least 10647 mm, for three fingers as wide as the sheet is thick",
+    )
+  })
+}
+
 test "compartments that don't fit are refused" with scenarios {
   with_tool(() => {
     expect run_command("30x20x9 -t 3 -k 0 -c 6")

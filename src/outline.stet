@@ -70,7 +70,7 @@ fn upright_edges(blank: Rect, gaps: [Rect]) -> List<Edge> {
 }
 
 // What's left of `spans` without `removed`. Both are in order, and only `removed` may overlap.
-fn subtract(spans: [Span], removed: [Span]) -> List<Span> {
+pub fn subtract(spans: [Span], removed: [Span]) -> List<Span> {
   var left = List<Span>(), next = 0, removed_until = Int.min_value()
   for span in spans {
     while removed.get(next) is some(cut) and cut.low < span.high {

@@ -1,6 +1,7 @@
 // Lays a panel flat, as a piece for the laser to cut.
 import ./length { Length }
-import ./outline { Contour, Rect }
+import ./lettering { Stroke }
+import ./outline { Contour, Rect, Spot }
 import ./panel { Panel }
 import ./space { Axis, Block, Span }
 
@@ -15,7 +16,13 @@ pub table View | right: Axis | right_sign: Int | down: Axis | down_sign: Int {
 }
 
 // Its cuts lie between (0, 0) and (width, height).
-pub data Piece { name: Text, width: Int, height: Int, cuts: List<Contour> }
+pub data Piece {
+  name: Text,
+  width: Int,
+  height: Int,
+  cuts: List<Contour>,
+  engraving: List<Stroke> = [],
+}
 
 // Where a block appears in the drawing of a panel, measured from the top left of its blank.
 pub fn View.flatten(self, panel: Panel, block: Block) -> Rect {
@@ -30,13 +37,26 @@ fn measured_from(whole: Span, part: Span, sign: Int) -> Span {
   Span(whole.high - part.high, whole.high - part.low)
 }
 
-pub fn Piece.new(name: Str, panel: Panel, view: View, kerf: Length) -> Piece {
+pub fn View.gaps(self, panel: Panel) -> List<Rect> { panel.gaps().map(gap => @flatten(panel, gap)) }
+
+pub fn Piece.new(
+  name: Str,
+  panel: Panel,
+  view: View,
+  kerf: Length,
+  engraving: [Stroke] = [],
+) -> Piece {
   blank = view.flatten(panel, panel.blank)
-  gaps = panel.gaps().map(gap => view.flatten(panel, gap))
+  gaps = view.gaps(panel)
   Piece {
     name,
     width: blank.x.length() + kerf,
     height: blank.y.length() + kerf,
     cuts: outline.contours(blank, gaps).map(contour => outline.allow_for_kerf(contour, kerf)),
+    // Allowing for the kerf shifted the cuts, and the engraving has to follow.
+    engraving: engraving.map(stroke => stroke.map(spot => Spot {
+      x: spot.x + kerf / 2,
+      y: spot.y + kerf / 2,
+    })),
   }
 }

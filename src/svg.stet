@@ -18,9 +18,16 @@ pub fn render(sheet: Sheet, title: Str) -> Text {
   image.xml()
 }
 
+const cut_color = "#ff0000"
+const engraving_color = "#0000ff"
+
+// The engraving comes first, while the piece is still held by the sheet.
 fn group(placed: Placed) -> Html {
-  paths = placed.piece.cuts.map(contour => path("#ff0000", "{path_data(contour, placed.at)} Z"))
-  "<g id=\"{placed.piece.name}\">\n{paths}</g>\n"
+  Placed { piece, at } = placed
+  strokes = piece.engraving.map(stroke => path_data(stroke, at))
+  engraving = path(engraving_color, strokes.join(" "))
+  cuts = piece.cuts.map(contour => path(cut_color, "{path_data(contour, at)} Z"))
+  "<g id=\"{piece.name}\">\n{engraving}{cuts}</g>\n"
 }
 
 fn path(color: Str, data: Str) -> Html { "<path stroke=\"{color}\" d=\"{data}\"/>\n" }

@@ -9,13 +9,18 @@ pub const micrometre = 4
 pub data Line { x1: Int, y1: Int, x2: Int, y2: Int }
 
 // What's drawn for one piece.
-pub data Drawn { id: Text, cuts: List<List<Line>> }
+pub data Drawn { id: Text, cuts: List<List<Line>>, engraving: List<Line> }
 
 pub fn read_drawing(svg: Str) -> List<Drawn> {
   var pieces = List<Drawn>()
   for line in svg.lines() {
     words = line.split('"').list()
-    if words is ["<g id=", id, ..] { pieces.push(Drawn { id, cuts: [] }) }
+    if words is ["<g id=", id, ..] { pieces.push(Drawn { id, cuts: [], engraving: [] }) }
+    if words is ["<path stroke=", "#0000ff", " d=", data, ..] {
+      strokes = data[1..].split_text(" M").map(stroke => read_corners("M{stroke}"))
+      pieces[pieces.size - 1].engraving.extend(strokes.flat_map(stroke => lines_through(stroke)))
+    }
+
     if words is ["<path stroke=", "#ff0000", " d=", data, ..] {
       corners = read_corners(data.strip_suffix(" Z") else panic("a cut is closed"))
       pieces[pieces.size - 1].cuts.push(lines_through(corners + [corners[0]]))
@@ -56,6 +61,23 @@ pub fn Drawn.survives(self, x: Int, y: Int, kerf: Int) -> Bool {
   }
 
   is_inside
+}
+
+// Whether something is engraved, all of it on the piece, with no line that crosses a cut.
+pub fn Drawn.keeps_its_engraving(self, kerf: Int) -> Bool {
+  cut_lines = @cuts.flat_map(cut => copy cut)
+  not @engraving.is_empty() and @engraving.all(line => {
+    @survives(line.x1 + 1, line.y1 + 1, kerf)
+      and @survives(line.x2 - 1, line.y2 - 1, kerf)
+      and not cut_lines.any(cut => line.might_touch(cut))
+  })
+}
+
+fn Line.might_touch(self, other: Line) -> Bool {
+  min(@x1, @x2) <= max(other.x1, other.x2)
+    and min(other.x1, other.x2) <= max(@x1, @x2)
+    and min(@y1, @y2) <= max(other.y1, other.y2)
+    and min(other.y1, other.y2) <= max(@y1, @y2)
 }
 
 // Whether the last cut goes round the outside, the others are holes, and no two corners meet.

@@ -1,0 +1,48 @@
+import ./box { Request }
+
+const tray = Request {
+  width: 90_000,
+  depth: 60_000,
+  height: 30_000,
+  thickness: 3000,
+  finger_width: 10_000,
+}
+
+// A part's letters, from left to right and then from the top. Its own is in brackets.
+fn reading(request: Request, part: Part) -> Text {
+  placed =
+    letters(Box(request), part).sorted_by(label => (label.area.middle().x, label.area.middle().y))
+  placed.map(label => if label.is_framed { "[{label.text}]" } else { copy label.text }).join(" ")
+}
+
+// The floor is A, the front B, the back C, the left D and the right E.
+test "each edge has the letter of the part that meets it, as seen from inside" {
+  expect reading(tray, :floor) == "D C [A] B E"
+  expect reading(tray, :front) == "E [B] A D"
+  expect reading(tray, :back) == "D [C] A E"
+  expect reading(tray, :left) == "B [D] A C"
+  expect reading(tray, :right) == "C [E] A B"
+  expect reading(Request { ..tray, lid: :closed }, :top) == "D B [F] C E"
+}
+
+test "holes and slots have the letter of the divider that goes there" {
+  divided = Request { ..tray, columns: [20_000, 40_000, none], rows: [20_000, none] }
+  expect reading(divided, :back) == "D F [C] A G E"
+  expect reading(divided, :front) == "E G [B] A F D"
+  expect reading(divided, :column_divider(20_000)) == "B H [F] C"
+  expect reading(divided, :row_divider(20_000)) == "D F [H] G E"
+}
+
+test "letters find room among a thousand of the narrowest compartments" {
+  box = Box(Request {
+    width: 199_900,
+    depth: 300,
+    height: 300,
+    thickness: 100,
+    finger_width: 0,
+    columns: List.filled(1000, none),
+  })
+
+  expect letters(box, :front).size == 1003
+  expect letters(box, :column_divider(199_700)).size == 3
+}
