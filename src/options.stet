@@ -6,16 +6,15 @@ import ./length { Length, Thickness, mm }
 
 // Draws the panels of a finger-jointed box as SVG, for a laser cutter. Lengths are in millimetres.
 pub data Options {
-  size: Inside,        // the inside size, such as 120x80x40
-  thickness: Measure,  // the sheet's thickness, as you measured it
-  kerf: Measure,       // the width of the sliver that the laser burns away
-  // how many compartments from left to right, or their widths, as in 30,auto,25
-  lid: Lid = :open,    // no lid, or one that's jointed on, lifts off or slides
-  columns: Compartments?,
-  rows: Compartments?,  // the same, from front to back
+  size: Inside,              // the inside size, such as 120x80x40
+  thickness: Measure,        // the sheet's thickness, as you measured it
+  kerf: Measure,             // the width of the sliver that the laser burns away
+  lid: Lid = :open,          // no lid, or one that's jointed on, lifts off or slides
+  columns: Compartments?,    // compartments from left to right: 3, or 30,auto,25
+  rows: Compartments?,       // the same, from front to back
   divider_height: Measure?,  // how tall the dividers are (default: the inside height)
-  finger: Measure?,  // the finger width to aim for (default: 3 thicknesses, and at least 10)
-  out: cli.File?,  // where to save the SVG (default: print it)
+  finger: Measure?,          // the finger width to aim for (default: 10, or 3 thicknesses)
+  out: cli.File?,            // where to save the SVG (default: print it)
 }
   where thickness.length >= mm / 10, "--thickness has to be at least 0.1",
     kerf.length < thickness.length,
