@@ -175,8 +175,11 @@ fn draw(command: Str) -> List<Drawn> {
 }
 
 fn Order.build(self) -> Assembly {
-  pieces = draw(@command())
-  poses = @poses()
+  pieces = draw(@command()).filter(drawn => not drawn.id.starts_with("test-"))
+  @assemble(pieces, @poses())
+}
+
+fn Order.assemble(self, pieces: [Drawn], poses: Map<Text, Pose>) -> Assembly {
   expect pieces.map(drawn => copy drawn.id).sorted() == poses.keys().sorted()
 
   var assembly = Assembly(@thickness(), @kerf())
@@ -243,5 +246,25 @@ test "each edge has an odd number of fingers, none narrower than the sheet is th
     widths = assembly.fingers(through, axis, end)
     expect widths.size % 2 == 1 and widths.size >= 3
     expect widths.all(width => width >= order.thickness())
+  }
+}
+
+test "the test joint makes a solid corner of five fingers" (order: Order) with scenarios {
+  t = order.thickness()
+  finger = max(2 * t, 6000 * micrometre)
+  poses: Map<Text, Pose> = Map.of_pairs([
+    ("test-wall", Pose { corner: [5 * finger, -t, 2 * finger], across: :left, down: :down }),
+    ("test-floor", Pose { corner: [0, 2 * finger, -t], across: :right, down: :front }),
+  ])
+
+  assembly = order.assemble(draw("{order.command()} --test-only"), poses)
+  expect assembly.fingers([0, -1, -1], 0, 5 * finger) == List.filled(5, finger)
+  for x in probes(assembly, order, 0) {
+    for y in probes(assembly, order, 1) {
+      for z in probes(assembly, order, 2) {
+        is_solid = 0 < x < 5 * finger and -t < min(y, z) < 0 and max(y, z) < 2 * finger
+        expect assembly.owners([x, y, z]).size == if is_solid { 1 } else { 0 }
+      }
+    }
   }
 }

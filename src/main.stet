@@ -8,16 +8,19 @@ import system
 import ./box { Box }
 import ./drawing
 import ./options { Options }
+import ./piece { Piece }
 import ./sheet
 import ./svg
+import ./test_joint
 
 fn main() -> u8 {
   options = cli.read<Options>("fingerbox") catch e { return cli.report(e) }
   box = Box(options.request()) catch refusal { return report_error(1, refusal.message()) }
   kerf = options.kerf.length
-  sheet = sheet.arrange(drawing.pieces(box, kerf), kerf)
+  var pieces = if options.test_only { List<Piece>() } else { drawing.pieces(box, kerf) }
+  pieces.append(test_joint.pieces(box.request.thickness, kerf))
   title = "{options.size} mm inside, {options.thickness} mm sheet, {options.kerf} mm kerf"
-  image = svg.render(sheet, title)
+  image = svg.render(sheet.arrange(pieces, kerf), title)
   io.save_or_print(options.out?.path(), add => add(image)) catch e {
     return report_error(3, "couldn't write the drawing: {e}")
   }

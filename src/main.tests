@@ -19,6 +19,13 @@ test "the drawing is printed, or saved if a file is named" with scenarios {
   })
 }
 
+test "the test joint comes with the box, or by itself" with scenarios {
+  with_tool(() => {
+    expect run_command("30x20x9 -t 3 -k 0.2").stdout.count("<g id=\"test-") == 2
+    expect run_command("30x20x9 -t 3 -k 0.2 --test-only").stdout.count("<g id=") == 2
+  })
+}
+
 test "a box that can't be made is refused, and nothing is written" with scenarios {
   with_tool(() => {
     expect run_command("30x20x8 -t 3 -k 0.2 -o old.svg") == refusal(

@@ -14,6 +14,7 @@ pub data Options {
   rows: Compartments?,       // the same, from front to back
   divider_height: Measure?,  // how tall the dividers are (default: the inside height)
   finger: Measure?,          // the finger width to aim for (default: 10, or 3 thicknesses)
+  test_only: Bool,           // draw just the test joint, to try the kerf
   out: cli.File?,            // where to save the SVG (default: print it)
 }
   where thickness.length >= mm / 10, "--thickness has to be at least 0.1",
