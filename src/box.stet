@@ -177,7 +177,7 @@ pub fn Box.outside(self) -> Block {
   }
 }
 
-fn Box.blank(self, part: Part) -> Block {
+pub fn Box.blank(self, part: Part) -> Block {
   outside = @outside()
   Request { width, depth, height, thickness, .. } = @request
   play = @request.play()

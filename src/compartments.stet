@@ -59,6 +59,17 @@ pub fn place_dividers(layout: Layout, inside: Length, thickness: Thickness) -> L
   dividers
 }
 
+// The sizes of the compartments that these dividers make.
+pub fn sizes(dividers: [Length], inside: Length, thickness: Thickness) -> List<Int> {
+  var found = List<Int>(), start = 0
+  for end in dividers + [inside] {
+    found.push(end - start)
+    start = end + thickness
+  }
+
+  found
+}
+
 // No compartment has to be narrower than the sheet is thick, and together they fill the inside.
 pub spec fn fits(layout: [Length?], inside: Int, thickness: Int) -> Bool {
   sharers = layout.count(wanted => wanted is none)

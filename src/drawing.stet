@@ -14,7 +14,7 @@ pub fn pieces(box: Box, kerf: Length) -> List<Piece> {
 
     // The plug has no joints, so its outline shows where to glue it.
     if part == :cover {
-      engraving.push(labels.frame(view(part).flatten(panel, box.panel(:plug).blank)))
+      engraving.push(labels.frame(view(part).flatten(panel, box.blank(:plug))))
     }
 
     Piece(name(part), panel, view(part), kerf, engraving)
@@ -73,7 +73,7 @@ fn spots_beside(joint: Joint, panel: Panel, side: View, bays: [Int]) -> List<Spo
   spots.sorted_by(spot => (spot.y - middle.y).abs())
 }
 
-fn name(part: Part) -> Text {
+pub fn name(part: Part) -> Text {
   match part {
     :column_divider(at) => "column-divider-at-{length.show(at)}"
     :row_divider(at) => "row-divider-at-{length.show(at)}"

@@ -10,6 +10,7 @@ import ./drawing
 import ./options { Options }
 import ./piece { Piece }
 import ./sheet
+import ./summary
 import ./svg
 import ./test_joint
 
@@ -19,12 +20,15 @@ fn main() -> u8 {
   kerf = options.kerf.length
   var pieces = if options.test_only { List<Piece>() } else { drawing.pieces(box, kerf) }
   pieces.append(test_joint.pieces(box.request.thickness, kerf))
+  sheet = sheet.arrange(pieces, kerf)
   title = "{options.size} mm inside, {options.thickness} mm sheet, {options.kerf} mm kerf"
-  image = svg.render(sheet.arrange(pieces, kerf), title)
+  image = svg.render(sheet, title)
   io.save_or_print(options.out?.path(), add => add(image)) catch e {
     return report_error(3, "couldn't write the drawing: {e}")
   }
 
+  if not options.test_only { io.print_error(summary.of_box(box).join("\n")) }
+  io.print_error(summary.of_sheet(sheet))
   0
 }
 

@@ -19,6 +19,29 @@ test "the drawing is printed, or saved if a file is named" with scenarios {
   })
 }
 
+test "the parts and their sizes are listed on standard error" with scenarios {
+  with_tool(() => {
+    expect run_command("120x80x40 -t 3 -k 0.15 -c 30,auto,auto -r 2 --lid lift").stderr == """
+      A  floor
+      B  front
+      C  back
+      D  left
+      E  right
+      F  cover
+      G  plug
+      H  column-divider-at-30
+      I  column-divider-at-75
+      J  row-divider-at-38.5
+      Inside: 120 x 80 x 40 mm
+      Outside: 126 x 86 x 49 mm
+      Columns: 30, 42, 42 mm
+      Rows: 38.5, 38.5 mm
+      Drawing: 351.05 x 267.75 mm. Engrave the blue lines, then cut the red.
+
+      """
+  })
+}
+
 test "the test joint comes with the box, or by itself" with scenarios {
   with_tool(() => {
     expect run_command("30x20x9 -t 3 -k 0.2").stdout.count("<g id=\"test-") == 2

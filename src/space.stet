@@ -35,6 +35,10 @@ pub fn Span.shared_with(self, other: Span) -> Span {
   Span(max(@low, other.low), min(@high, other.high))
 }
 
+pub fn Span.stretched_to(self, other: Span) -> Span {
+  Span(min(@low, other.low), max(@high, other.high))
+}
+
 pub data Block { x: Span, y: Span, z: Span }
 
 pub fn Block.on(self, axis: Axis) -> Span {
@@ -61,6 +65,10 @@ pub fn Block.shared_with(self, other: Block) -> Block {
   claim every point: Point { result.has(point) == (@has(point) and other.has(point)) }
 
   Block { x: @x.shared_with(other.x), y: @y.shared_with(other.y), z: @z.shared_with(other.z) }
+}
+
+pub fn Block.stretched_to(self, other: Block) -> Block {
+  Block { x: @x.stretched_to(other.x), y: @y.stretched_to(other.y), z: @z.stretched_to(other.z) }
 }
 
 expect Span(0, 5).has(0) and not Span(0, 5).has(5)

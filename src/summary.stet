@@ -1,0 +1,39 @@
+// What someone at the bench needs beside the drawing.
+import ./box { Box }
+import ./compartments
+import ./drawing
+import ./length { show }
+import ./lettering
+import ./sheet { Sheet }
+import ./space { Axis }
+
+pub fn of_box(box: Box) -> List<Text> {
+  request = box.request
+  columns = compartments.sizes(box.column_dividers, request.width, request.thickness)
+  rows = compartments.sizes(box.row_dividers, request.depth, request.thickness)
+  var lines = List<Text>()
+  for index, part in box.parts() {
+    lines.push("{lettering.letter(index)}  {drawing.name(part)}")
+  }
+
+  lines.push("Inside: {listed([request.width, request.depth, request.height], " x ")}")
+  lines.push("Outside: {listed(overall_size(box), " x ")}")
+  if columns.size > 1 { lines.push("Columns: {listed(columns, ", ")}") }
+  if rows.size > 1 { lines.push("Rows: {listed(rows, ", ")}") }
+  lines
+}
+
+pub fn of_sheet(sheet: Sheet) -> Text {
+  "Drawing: {listed([sheet.width, sheet.height], " x ")}. Engrave the blue lines, then cut the red."
+}
+
+// With the lid on, and its handle if it has one.
+fn overall_size(box: Box) -> List<Int> {
+  var whole = box.outside()
+  for part in box.parts() { whole = whole.stretched_to(box.blank(part)) }
+  Axis.all.map(axis => whole.on(axis).length())
+}
+
+fn listed(lengths: [Int], separator: Str) -> Text {
+  lengths.map(each_length => show(each_length)).join(separator) + " mm"
+}
