@@ -86,6 +86,7 @@ pub type Box {
   claim @up_back.suit(@request.back_edge(), @request.thickness)
 
 pub fn Box.new(request: Request) -> Box {
+  claim succeeds == is_possible(request)
   claim if succeeds { result.request == request }
 
   Request { width, depth, height, thickness, .. } = request

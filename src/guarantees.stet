@@ -104,6 +104,16 @@ pub proof fn dividers_are_whole(box: Box, point: Point) {
   }
 }
 
+// Every edge has room for three fingers, and the dividers fit inside.
+spec fn is_possible(request: Request) -> Bool {
+  Request { width, depth, height, thickness, .. } = request
+  divider_height = request.divider_height else height
+  3 * thickness <= min(width, depth)
+    and 3 * thickness <= divider_height <= height
+    and compartments.fits(request.columns, width, thickness)
+    and compartments.fits(request.rows, depth, thickness)
+}
+
 spec fn is_divider(part: Part) -> Bool { part is :column_divider(_) | :row_divider(_) }
 
 spec fn between_corners(box: Box) -> Block {
