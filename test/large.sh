@@ -1,0 +1,17 @@
+#!/bin/sh
+# Draws boxes that are far larger than any workshop's, and counts their cuts.
+set -eu
+
+expect_cuts() {
+  expected=$1
+  shift
+  "$PROGRAM" "$@" -o box.svg 2> err || { cat err; exit 1; }
+  cuts=$(grep -c 'stroke="#ff0000"' box.svg)
+  [ "$cuts" = "$expected" ] || { echo "$*: expected $expected cuts, but got $cuts"; exit 1; }
+}
+
+# The most fingers that the limits allow, 99,999 to an edge. Six panels and the test joint.
+expect_cuts 8 10000x10000x10000 -t 0.1 -k 0.05 --finger 0 --lid closed
+
+# Ten thousand compartments. Five panels, 198 dividers with two tabs at each end, and the test joint.
+expect_cuts 997 1000x1000x50 -t 3 -k 0.15 -c 100 -r 100
