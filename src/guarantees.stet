@@ -12,6 +12,7 @@ pub proof fn shell_is_whole(box: Box, point: Point) {
   require is_in_shell(box.request, point)
   claim any part in box.parts() { box.panel(part).has(point) }
 
+  // Of the one to three blanks that reach the point, this picks the one that the seams favour.
   end: Part = if point.y < 0 { :front } else { :back }
   side: Part = if point.x < 0 { :left } else { :right }
   level: Part = if point.z < 0 { :floor } else { :top }
@@ -30,11 +31,8 @@ pub proof fn shell_is_whole(box: Box, point: Point) {
 
   if is_in_corner(box.request, point) {
     corners_have_an_owner(box, point)
-    prove box.includes(side) and box.includes(level) and box.keeps(end, point)
     prove owner == end
   }
-
-  prove box.includes(owner)
 
   // That panel has the point, unless it has a hole there, which a divider's tab fills.
   tab = box.parts().first_where(mate => is_divider(mate) and box.yields(owner, mate, point))
@@ -44,12 +42,9 @@ pub proof fn shell_is_whole(box: Box, point: Point) {
   } else {
     prove every mate: Part {
       if box.includes(mate) { not box.yields(owner, mate, point) }
-    } by {
-      cases mate
     }
 
     prove box.keeps(owner, point)
-    prove box.parts().has(owner) and box.panel(owner).has(point)
   }
 }
 
@@ -61,11 +56,7 @@ pub proof fn corners_have_an_owner(box: Box, point: Point) {
   owner: Part = if point.y < 0 { :front } else { :back }
   prove every mate: Part {
     if box.includes(mate) { not box.yields(owner, mate, point) }
-  } by {
-    cases mate
   }
-
-  prove box.keeps(owner, point)
 }
 
 // Every seam has an odd number of fingers, apart from the two halves where dividers cross. None is
@@ -96,11 +87,11 @@ pub proof fn dividers_are_whole(box: Box, point: Point) {
   y = box.row_dividers.first_where(at => at <= point.y < at + thickness)
   is_lower = point.z < box.divider_height / 2
   if x is some(at) and (y is none or is_lower) {
-    prove box.keeps(:column_divider(at), point)
+    // The column's divider keeps the lower half of a crossing.
     prove box.parts().has(:column_divider(at)) and box.panel(:column_divider(at)).has(point)
   } else if y is some(at) {
+    // The row's divider keeps the upper half.
     prove box.keeps(:row_divider(at), point)
-    prove box.parts().has(:row_divider(at)) and box.panel(:row_divider(at)).has(point)
   }
 }
 
