@@ -35,7 +35,8 @@ pub fn arrange(take pieces: List<Piece>, kerf: Length) -> Sheet {
 
 // A width that makes the sheet wider than it's tall, as a laser's bed is.
 fn pleasing_width(pieces: [Piece], spacing: Int) -> Int {
-  area = pieces.sum(piece => (piece.width + spacing) * (piece.height + spacing))
+  // In square millimetres, since square micrometres could overflow.
+  area = pieces.sum(piece => (piece.width + spacing) / mm * ((piece.height + spacing) / mm))
   widest = pieces.map(piece => piece.width).max() else 0
-  max((2 * area).isqrt(), widest + 2 * spacing)
+  max((2 * area).isqrt() * mm, widest + 2 * spacing)
 }

@@ -19,3 +19,8 @@ test "every piece is on the sheet, with waste between its cut and any other" (
     }
   }
 }
+
+test "the most pieces of the largest size can be arranged" {
+  largest = Piece { name: "", width: 10_000 * mm, height: 10_000 * mm, cuts: [] }
+  expect arrange(List.filled(100_000, largest), 0).pieces.size == 100_000
+}
