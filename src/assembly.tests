@@ -1,7 +1,7 @@
 // Runs the command, builds the box from its SVG, and measures what was built.
 import server/scenarios { run_command }
 import ./main
-import ./workshop { Assembly, Drawn, Pose, micrometre }
+import ./workshop { Assembly, Bounds, Drawing, Drawn, Pose, micrometre }
 
 // In micrometres.
 type Gauge = Int where 100 <= it <= 9000
@@ -163,19 +163,19 @@ fn Order.is_solid_above(self, x: Int, y: Int, rise: Int) -> Bool {
   }
 }
 
-fn draw(command: Str) -> List<Drawn> {
-  var pieces = List<Drawn>()
+fn draw(command: Str) -> Drawing {
+  var svg = ""
   scenarios.run(main.main, autostart: false, () => {
     result = run_command(command)
     expect result.exit_code == 0
-    pieces = workshop.read_drawing(result.stdout)
+    svg = result.stdout
   })
 
-  pieces
+  workshop.read_drawing(svg)
 }
 
 fn Order.build(self) -> Assembly {
-  pieces = draw(@command()).filter(drawn => not drawn.id.starts_with("test-"))
+  pieces = draw(@command()).pieces.filter(drawn => not drawn.id.starts_with("test-"))
   @assemble(pieces, @poses())
 }
 
@@ -257,7 +257,7 @@ test "the test joint makes a solid corner of five fingers" (order: Order) with s
     ("test-floor", Pose { corner: [0, 2 * finger, -t], across: :right, down: :front }),
   ])
 
-  assembly = order.assemble(draw("{order.command()} --test-only"), poses)
+  assembly = order.assemble(draw("{order.command()} --test-only").pieces, poses)
   expect assembly.fingers([0, -1, -1], 0, 5 * finger) == List.filled(5, finger)
   for x in probes(assembly, order, 0) {
     for y in probes(assembly, order, 1) {
@@ -266,5 +266,16 @@ test "the test joint makes a solid corner of five fingers" (order: Order) with s
         expect assembly.owners([x, y, z]).size == if is_solid { 1 } else { 0 }
       }
     }
+  }
+}
+
+test "every piece is on the page, with 3 mm of waste all round it" (order: Order) with scenarios {
+  Drawing { width, height, pieces } = draw(order.command())
+  waste = 3000 * micrometre
+  page = Bounds { left: 0, top: 0, right: width, bottom: height }
+  burned = pieces.map(drawn => drawn.burned(order.kerf()))
+  for index, bounds in burned {
+    expect page.encloses(bounds.grown(waste))
+    expect burned[..index].all(other => bounds.distance_to(other) >= waste)
   }
 }

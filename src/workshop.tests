@@ -11,30 +11,66 @@ pub data Line { x1: Int, y1: Int, x2: Int, y2: Int }
 // What's drawn for one piece.
 pub data Drawn { id: Text, cuts: List<List<Line>>, engraving: List<Line> }
 
-pub fn read_drawing(svg: Str) -> List<Drawn> {
-  var pieces = List<Drawn>()
-  for line in svg.lines() {
-    words = line.split('"').list()
-    if words is ["<g id=", id, ..] { pieces.push(Drawn { id, cuts: [], engraving: [] }) }
-    if words is ["<path stroke=", "#0000ff", " d=", data, ..] {
-      strokes = data[1..].split_text(" M").map(stroke => read_corners("M{stroke}"))
-      pieces[pieces.size - 1].engraving.extend(strokes.flat_map(stroke => lines_through(stroke)))
-    }
+// The size is that of the page, as a laser's software would take it.
+pub data Drawing { width: Int, height: Int, pieces: List<Drawn> }
 
-    if words is ["<path stroke=", "#ff0000", " d=", data, ..] {
-      corners = read_corners(data.strip_suffix(" Z") else panic("a cut is closed"))
-      pieces[pieces.size - 1].cuts.push(lines_through(corners + [corners[0]]))
-    }
+// It accepts nothing that it doesn't understand, since a laser might obey that.
+pub fn read_drawing(svg: Str) -> Drawing {
+  lines = svg.lines()
+  (width, height) = read_page_size(lines[0])
+  expect lines[1].starts_with("<title>") and lines[1].ends_with("</title>")
+  expect lines.last() == "</svg>"
+
+  groups = lines[2..lines.size - 1].split_where(line => line == "</g>")
+  expect groups[groups.size - 1].is_empty()
+  Drawing { width, height, pieces: groups[..groups.size - 1].map(group => read_piece(group)) }
+}
+
+// The page has to be measured in millimetres, and the paths' unit has to be one of those.
+fn read_page_size(tag: Str) -> (Int, Int) {
+  words = tag.split('"').list()
+  width = words[3].strip_suffix("mm") else panic("the width isn't in millimetres")
+  height = words[5].strip_suffix("mm") else panic("the height isn't in millimetres")
+  expect tag
+    == "<svg xmlns=\"http://www.w3.org/2000/svg\" width=\"{width}mm\" height=\"{height}mm\" "
+      + "viewBox=\"0 0 {width} {height}\" fill=\"none\" stroke-width=\"0.1\">"
+
+  (read_length(width), read_length(height))
+}
+
+// A piece can shift once it's cut, so its engraving has to come first.
+fn read_piece(group: [Str]) -> Drawn {
+  ["<g id=", id, ">"] = group[0].split('"').list() else panic("a piece isn't a plain group")
+  strokes = read_path(group[1], "#0000ff")[1..].split_text(" M")
+  Drawn {
+    id,
+    engraving: strokes.flat_map(stroke => lines_through(read_corners("M{stroke}"))),
+    cuts: group[2..].map(tag => read_cut(read_path(tag, "#ff0000"))),
   }
+}
 
-  pieces
+fn read_path(tag: Str, expected_color: Str) -> Str {
+  ["<path stroke=", color, " d=", data, "/>"] = tag.split('"').list() else panic("not a plain path")
+  expect color == expected_color and data.starts_with("M")
+  data
+}
+
+fn read_cut(data: Str) -> List<Line> {
+  corners = read_corners(data.strip_suffix(" Z") else panic("a cut isn't closed"))
+  lines = lines_through(corners + [corners[0]])
+  expect lines.all(line => (line.x1 == line.x2) != (line.y1 == line.y2))
+  lines
 }
 
 fn read_corners(data: Str) -> List<(Int, Int)> {
-  data.words().map(word => {
+  var corners = List<(Int, Int)>()
+  for word in data.words() {
+    expect word.starts_with(if corners.is_empty() { "M" } else { "L" })
     (x, some(y)) = word[1..].cut(',') else panic("a corner has two numbers")
-    (read_length(x), read_length(y))
-  })
+    corners.push((read_length(x), read_length(y)))
+  }
+
+  corners
 }
 
 fn read_length(text: Str) -> Int {
@@ -46,6 +82,38 @@ fn lines_through(corners: [(Int, Int)]) -> List<Line> {
   List.filled_by(corners.size - 1, at => {
     Line { x1: corners[at].0, y1: corners[at].1, x2: corners[at + 1].0, y2: corners[at + 1].1 }
   })
+}
+
+pub data Bounds { left: Int, top: Int, right: Int, bottom: Int }
+
+// The smallest rectangle that holds all the lines.
+pub fn Bounds.new(lines: [Line]) -> Bounds {
+  xs = lines.flat_map(line => [line.x1, line.x2]).sorted()
+  ys = lines.flat_map(line => [line.y1, line.y2]).sorted()
+  Bounds { left: xs[0], top: ys[0], right: xs[xs.size - 1], bottom: ys[ys.size - 1] }
+}
+
+pub fn Bounds.grown(self, margin: Int) -> Bounds {
+  Bounds {
+    left: @left - margin,
+    top: @top - margin,
+    right: @right + margin,
+    bottom: @bottom + margin,
+  }
+}
+
+// The clear distance between two rectangles, which is negative if they overlap.
+pub fn Bounds.distance_to(self, other: Bounds) -> Int {
+  max(max(other.left - @right, @left - other.right), max(other.top - @bottom, @top - other.bottom))
+}
+
+pub fn Bounds.encloses(self, other: Bounds) -> Bool {
+  @left <= other.left and other.right <= @right and @top <= other.top and other.bottom <= @bottom
+}
+
+// All that the beam burns as it cuts the piece out.
+pub fn Drawn.burned(self, kerf: Int) -> Bounds {
+  Bounds(@cuts.flat_map(cut => copy cut)).grown(kerf / 2)
 }
 
 // Whether a spot on the sheet is part of the piece, after the beam has burned along its cuts.
