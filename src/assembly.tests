@@ -1,5 +1,6 @@
 // Runs the command, builds the box from its SVG, and measures what was built.
-import server/scenarios { run_command }
+import server/scenarios { CommandResult, run_command }
+import ./engraving { Engraving }
 import ./main
 import ./workshop { Assembly, Bounds, Drawing, Drawn, Pose, micrometre }
 
@@ -163,20 +164,19 @@ fn Order.is_solid_above(self, x: Int, y: Int, rise: Int) -> Bool {
   }
 }
 
-fn draw(command: Str) -> Drawing {
-  var svg = ""
-  scenarios.run(main.main, autostart: false, () => {
-    result = run_command(command)
-    expect result.exit_code == 0
-    svg = result.stdout
-  })
-
-  workshop.read_drawing(svg)
+fn run(command: Str) -> CommandResult {
+  var result = CommandResult {}
+  scenarios.run(main.main, autostart: false, () => result = run_command(command))
+  expect result.exit_code == 0
+  result
 }
 
-fn Order.build(self) -> Assembly {
-  pieces = draw(@command()).pieces.filter(drawn => not drawn.id.starts_with("test-"))
-  @assemble(pieces, @poses())
+fn draw(command: Str) -> Drawing { workshop.read_drawing(run(command).stdout) }
+
+fn Order.build(self) -> Assembly { @build_from(draw(@command())) }
+
+fn Order.build_from(self, drawing: Drawing) -> Assembly {
+  @assemble(drawing.pieces.filter(drawn => not drawn.id.starts_with("test-")), @poses())
 }
 
 fn Order.assemble(self, pieces: [Drawn], poses: Map<Text, Pose>) -> Assembly {
@@ -277,5 +277,74 @@ test "every piece is on the page, with 3 mm of waste all round it" (order: Order
   for index, bounds in burned {
     expect page.encloses(bounds.grown(waste))
     expect burned[..index].all(other => bounds.distance_to(other) >= waste)
+  }
+}
+
+// Each part's name by its letter, from the list on standard error.
+fn listed_parts(stderr: Str) -> Map<Text, Text> {
+  var parts = Map<Text, Text>()
+  for line in stderr.lines() {
+    if line.cut_text("  ") is (letter, some(name)) { parts[letter] = name }
+  }
+
+  parts
+}
+
+test "each piece has its listed letter in a frame, and each mate's letter beside that mate" (
+  generated: Order,
+) with scenarios {
+  set_time_limit(120s)
+  order = Order { ..generated, lid: each(Style.all) }
+  result = run(order.command())
+  assembly = order.build_from(workshop.read_drawing(result.stdout))
+  parts = listed_parts(result.stderr)
+  expect parts.values().sorted() == order.poses().keys().sorted()
+
+  for letter, name in parts {
+    engraving = Engraving.read(assembly.engraving(name))
+    expect engraving.frames.size == if name == "cover" { 2 } else { 1 }
+
+    // Pieces that reach into each other are jointed, apart from a lid that slides in its slots.
+    mates = parts.filter_map((mate_letter, mate) => {
+      is_jointed = mate != name
+        and "slider" != name
+        and "slider" != mate
+        and assembly.extent(name).distance_to(assembly.extent(mate)) < 0
+      if is_jointed { some(copy mate_letter) } else { none }
+    })
+
+    framed = engraving.words.filter(word => engraving.is_framed(word))
+    plain = engraving.words.filter(word => not engraving.is_framed(word))
+    expect framed.map(word => copy word.text) == [letter]
+    expect plain.map(word => copy word.text).sorted() == mates.sorted()
+    for word in plain {
+      distance = assembly.locate(name, word.bounds).distance_to(assembly.extent(parts[word.text]))
+      expect distance < 3 * word.step
+    }
+  }
+}
+
+test "the cover is engraved with the plug's outline, just where it has to be glued" (
+  generated: Order,
+) with scenarios {
+  assembly = Order { ..generated, lid: :lift }.build()
+  plug = assembly.extent("plug")
+
+  // Half of an odd kerf isn't a whole micrometre, as the engraving's numbers are.
+  rounding = micrometre / 2
+  expect Engraving.read(assembly.engraving("cover")).frames.any(frame => {
+    outline = assembly.locate("cover", frame)
+    [0, 1].all(axis => {
+      (outline.low[axis] - plug.low[axis]).abs() <= rounding
+        and (outline.high[axis] - plug.high[axis]).abs() <= rounding
+    })
+  })
+}
+
+test "the test joint says which kerf it was cut for" (order: Order) with scenarios {
+  pieces = draw(order.command() + each("", " --test-only")).pieces
+  for (id, text) in [("test-wall", "TEST"), ("test-floor", "KERF {typed(order.kerf())}")] {
+    drawn = pieces.first_where(piece => piece.id == id) else panic("a test piece is missing")
+    expect Engraving.read(drawn.engraving).words.map(word => copy word.text).join(" ") == text
   }
 }

@@ -9,7 +9,7 @@ pub const micrometre = 4
 pub data Line { x1: Int, y1: Int, x2: Int, y2: Int }
 
 // What's drawn for one piece.
-pub data Drawn { id: Text, cuts: List<List<Line>>, engraving: List<Line> }
+pub data Drawn { id: Text, cuts: List<List<Line>>, engraving: List<List<Line>> }
 
 // The size is that of the page, as a laser's software would take it.
 pub data Drawing { width: Int, height: Int, pieces: List<Drawn> }
@@ -44,7 +44,7 @@ fn read_piece(group: [Str]) -> Drawn {
   strokes = read_path(group[1], "#0000ff")[1..].split_text(" M")
   Drawn {
     id,
-    engraving: strokes.flat_map(stroke => lines_through(read_corners("M{stroke}"))),
+    engraving: strokes.map(stroke => lines_through(read_corners("M{stroke}"))),
     cuts: group[2..].map(tag => read_cut(read_path(tag, "#ff0000"))),
   }
 }
@@ -78,7 +78,7 @@ fn read_length(text: Str) -> Int {
   (millimetres * 1000.0).round().to_int().map(n => n * micrometre) else panic("too large")
 }
 
-fn lines_through(corners: [(Int, Int)]) -> List<Line> {
+pub fn lines_through(corners: [(Int, Int)]) -> List<Line> {
   List.filled_by(corners.size - 1, at => {
     Line { x1: corners[at].0, y1: corners[at].1, x2: corners[at + 1].0, y2: corners[at + 1].1 }
   })
@@ -134,7 +134,7 @@ pub fn Drawn.survives(self, x: Int, y: Int, kerf: Int) -> Bool {
 // Whether something is engraved, all of it on the piece, with no line that crosses a cut.
 pub fn Drawn.keeps_its_engraving(self, kerf: Int) -> Bool {
   cut_lines = @cuts.flat_map(cut => copy cut)
-  not @engraving.is_empty() and @engraving.all(line => {
+  not @engraving.is_empty() and @engraving.flat_map(stroke => copy stroke).all(line => {
     @survives(line.x1 + 1, line.y1 + 1, kerf)
       and @survives(line.x2 - 1, line.y2 - 1, kerf)
       and not cut_lines.any(cut => line.might_touch(cut))
@@ -183,6 +183,42 @@ pub fn Assembly.add(edit self, drawn: Drawn, pose: Pose) {
   left = (outline.map(line => line.x1).min() else panic("no outline")) + @kerf / 2
   top = (outline.map(line => line.y1).min() else panic("no outline")) + @kerf / 2
   @pieces.push(Standing { drawn, pose, left, top })
+}
+
+// A block in the assembly, by its lowest and highest corners.
+pub data Extent { low: [Int; 3], high: [Int; 3] }
+
+// The clear distance between two blocks, which is negative if they overlap.
+pub fn Extent.distance_to(self, other: Extent) -> Int {
+  gaps = [0, 1, 2].map(axis => max(other.low[axis] - @high[axis], @low[axis] - other.high[axis]))
+  gaps.max() else panic("there are three axes")
+}
+
+// Where a rectangle in a piece's drawing ends up, through the whole thickness.
+pub fn Assembly.locate(self, id: Str, bounds: Bounds) -> Extent {
+  Standing { pose, left, top, .. } = @piece(id)
+  var extent = Extent { low: pose.corner, high: pose.corner }
+  extent.high[3 - pose.across.axis - pose.down.axis] += @thickness
+  for (direction, from, to) in [
+    (pose.across, bounds.left - left, bounds.right - left),
+    (pose.down, bounds.top - top, bounds.bottom - top),
+  ] {
+    extent.low[direction.axis] += min(from * direction.sign, to * direction.sign)
+    extent.high[direction.axis] += max(from * direction.sign, to * direction.sign)
+  }
+
+  extent
+}
+
+// The block that a finished piece reaches to.
+pub fn Assembly.extent(self, id: Str) -> Extent {
+  @locate(id, @piece(id).drawn.burned(@kerf).grown(-@kerf))
+}
+
+pub fn Assembly.engraving(self, id: Str) -> List<List<Line>> { @piece(id).drawn.engraving }
+
+fn Assembly.piece(self, id: Str) -> read Standing {
+  @pieces.first_where(piece => piece.drawn.id == id) else panic("no such piece")
 }
 
 // The pieces that have material at a point.
