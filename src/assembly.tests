@@ -23,7 +23,7 @@ data Order {
   sides: [Side; 2],
   divider_height: Extra,
   headroom: Extra?,
-  finger: Extra,
+  finger: Extra?,
 }
 
 fn Order.scaled(self, hundredths: Int) -> Int { @gauge * hundredths / 100 * micrometre }
@@ -62,7 +62,8 @@ fn typed(length: Int) -> Text {
 fn Order.command(self) -> Text {
   size = @inside().map(length => typed(length)).join("x")
   var command = "{size} -t {typed(@thickness())} -k {typed(@kerf())}"
-  command += " --lid {@lid.name} --finger {typed(@scaled(@finger))}"
+  command += " --lid {@lid.name}"
+  if @finger is some(extra) { command += " --finger {typed(@scaled(extra))}" }
   if @headroom is not none { command += " --divider-height {typed(@divider_top())}" }
   for axis, option in ["--columns", "--rows"] {
     var sizes = @compartments(axis).map(length => typed(length))
@@ -71,6 +72,17 @@ fn Order.command(self) -> Text {
   }
 
   command
+}
+
+// Tries every odd count that the thickness allows. A tie goes to the larger.
+fn Order.finger_count(self, edge: Int) -> Int {
+  wanted = @finger.map(extra => @scaled(extra)) else max(10_000 * micrometre, 3 * @thickness())
+  var best = 3
+  for count in 3..=edge / @thickness() by 2 {
+    if (count * wanted - edge).abs() <= (best * wanted - edge).abs() { best = count }
+  }
+
+  best
 }
 
 fn Order.play(self) -> Int { @scaled(10) }
@@ -216,9 +228,10 @@ test "the pieces fill the ordered box exactly once, corners included, and nothin
   }
 }
 
-test "each edge has an odd number of fingers, none narrower than the sheet is thick" (
+test "each edge has the nearest odd number of fingers, none narrower than the sheet is thick" (
   generated: Order,
 ) with scenarios {
+  set_time_limit(120s)
   order = Order { ..generated, lid: each(Style.all) }
   assembly = order.build()
   [w, d, h] = order.inside()
@@ -246,7 +259,25 @@ test "each edge has an odd number of fingers, none narrower than the sheet is th
     widths = assembly.fingers(through, axis, end)
     expect widths.size % 2 == 1 and widths.size >= 3
     expect widths.all(width => width >= order.thickness())
+    expect widths.size == order.finger_count(end)
+
+    // They're of one width, apart from the micrometres that are left over for the two ends.
+    expect widths[1..widths.size - 1].all(width => width == widths[1])
+    expect widths.all(width => widths[1] <= width < widths[1] + widths.size * micrometre)
   }
+}
+
+test "unless it's given, the finger width is 10 mm, or three thicknesses if that's more"
+    with scenarios {
+  (gauge, count) = each((1000, 99), (3333, 99), (4400, 75), (6000, 55))
+  t = gauge * micrometre
+  width = 990_000 * micrometre
+  pieces = draw("990x60x60 -t {typed(t)} -k 0").pieces
+  floor = pieces.first_where(drawn => drawn.id == "floor") else panic("there's no floor")
+
+  var assembly = Assembly(t, 0)
+  assembly.add(floor, Pose { corner: [-t, -t, -t], across: :right, down: :back })
+  expect assembly.fingers([0, -1, -1], 0, width).size == count
 }
 
 test "the test joint makes a solid corner of five fingers" (order: Order) with scenarios {

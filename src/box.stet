@@ -84,6 +84,11 @@ pub type Box {
   claim @along_depth.suit(@request.depth, @request.thickness)
   claim @up_front.suit(@request.height, @request.thickness)
   claim @up_back.suit(@request.back_edge(), @request.thickness)
+  claim @request.favours(@up_dividers, @divider_height)
+  claim @request.favours(@along_width, @request.width)
+  claim @request.favours(@along_depth, @request.depth)
+  claim @request.favours(@up_front, @request.height)
+  claim @request.favours(@up_back, @request.back_edge())
 
 pub fn Box.new(request: Request) -> Box {
   claim succeeds == is_possible(request)
@@ -113,6 +118,10 @@ pub fn Box.new(request: Request) -> Box {
 fn fingers_for(request: Request, dimension: Dimension, edge: EdgeLength) -> Fingers {
   fingers.choose(edge, request.thickness, request.finger_width)
     else fail Refusal.too_short(dimension, 3 * request.thickness)
+}
+
+spec fn Request.favours(self, division: Fingers, edge: Int) -> Bool {
+  fingers.is_nearest(division.count, edge, @thickness, @finger_width)
 }
 
 spec fn Box.includes(self, part: Part) -> Bool {

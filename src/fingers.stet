@@ -15,6 +15,7 @@ pub data Fingers { start: EdgeLength, width: Positive, count: Positive }
 pub fn choose(edge: EdgeLength, thickness: Thickness, wanted_width: EdgeLength) -> Fingers? {
   claim (result is none) == (edge < 3 * thickness)
   claim if result is some(fingers) { fingers.suit(edge, thickness) }
+  claim if result is some(fingers) { is_nearest(fingers.count, edge, thickness, wanted_width) }
 
   if edge < 3 * thickness { return none }
   nearest = edge / (2 * max(wanted_width, thickness)) * 2 + 1
@@ -32,6 +33,18 @@ pub fn halves(height: EdgeLength) -> Fingers { Fingers { start: 0, width: height
 // the material is thick.
 pub spec fn Fingers.suit(self, edge: Int, thickness: Int) -> Bool {
   @count % 2 == 1 and @count >= 3 and @width >= thickness and @start + @count * @width <= edge
+}
+
+// Of the odd counts that the thickness allows, none is nearer to the edge's length over the wanted
+// width. A tie goes to the larger count.
+pub spec fn is_nearest(count: Int, edge: Int, thickness: Int, wanted_width: Int) -> Bool {
+  every other: Int {
+    if other % 2 == 1 and other >= 3 and other * thickness <= edge {
+      miss = (count * wanted_width - edge).abs()
+      other_miss = (other * wanted_width - edge).abs()
+      miss < other_miss or (miss == other_miss and count >= other)
+    }
+  }
 }
 
 // Which finger a position on the edge is in.

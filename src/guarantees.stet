@@ -71,6 +71,18 @@ pub proof fn fingers_are_sound(box: Box, part: Part, mate: Part, index: Int) {
   }
 }
 
+// Each of those odd counts is the nearest to what the wanted finger width asks for.
+pub proof fn fingers_are_as_wanted(box: Box, part: Part, mate: Part) {
+  require not (is_divider(part) and is_divider(mate))
+  claim if box.joint(part, mate) is some(Joint { seam, .. }) {
+    Request { width, depth, height, thickness, finger_width, lid, .. } = box.request
+    top = if lid == :slide { box.outside().z.high } else { Int(height) }
+    jointed = Block { x: Span(0, width), y: Span(0, depth), z: Span(0, top) }
+    edge = seam.strip.shared_with(jointed).on(seam.along)
+    fingers.is_nearest(seam.fingers.count, edge.high - edge.low, thickness, finger_width)
+  }
+}
+
 // Nothing but the dividers reaches into the space that was asked for.
 pub proof fn inside_is_clear(box: Box, part: Part, point: Point) {
   require box.parts().has(part), is_inside(box.request, point)
