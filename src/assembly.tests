@@ -11,8 +11,20 @@ type Gauge = Int where 100 <= it <= 9000
 type Share = Int where 0 <= it < 100
 type Extra = Int where 0 <= it <= 900
 
-// The compartments along one side. If `is_auto`, the command works out the size of the first.
-data Side { first: Extra, second: Extra?, third: Extra?, is_auto: Bool }
+// Which compartments the command has to work out. Those are all as large as the first.
+type Sizing = all_given | first_auto | ends_auto | counted
+
+// The compartments along one side.
+data Side { first: Extra, second: Extra?, third: Extra?, sizing: Sizing }
+
+fn Sizing.is_auto(self, index: Int, count: Int) -> Bool {
+  match self {
+    :all_given => false
+    :first_auto => index == 0
+    :ends_auto => index == 0 or index == count - 1
+    :counted => true
+  }
+}
 
 type Style = open | closed | lift | slide
 
@@ -33,9 +45,10 @@ fn Order.thickness(self) -> Int { @scaled(100) }
 fn Order.kerf(self) -> Int { @scaled(@kerf_share) }
 
 fn Order.compartments(self, axis: Int) -> List<Int> {
-  Side { first, second, third, .. } = @sides[axis]
+  Side { first, second, third, sizing } = @sides[axis]
   others = [second, third].filter_map(extra => extra.map(more => @scaled(100 + more)))
-  [@scaled(first + if others.is_empty() { 300 } else { 100 })] + others
+  sizes = [@scaled(first + if others.is_empty() { 300 } else { 100 })] + others
+  List.filled_by(sizes.size, at => sizes[if sizing.is_auto(at, sizes.size) { 0 } else { at }])
 }
 
 // Where each divider begins.
@@ -66,9 +79,17 @@ fn Order.command(self) -> Text {
   if @finger is some(extra) { command += " --finger {typed(@scaled(extra))}" }
   if @headroom is not none { command += " --divider-height {typed(@divider_top())}" }
   for axis, option in ["--columns", "--rows"] {
-    var sizes = @compartments(axis).map(length => typed(length))
-    if @sides[axis].is_auto { sizes[0] = "auto" }
-    if sizes.size > 1 { command += " {option} {sizes.join(",")}" }
+    sizing = @sides[axis].sizing
+    sizes = @compartments(axis)
+    words = List.filled_by(sizes.size, at => {
+      if sizing.is_auto(at, sizes.size) { "auto" } else { typed(sizes[at]) }
+    })
+
+    if sizing == :counted {
+      command += " {option} {sizes.size}"
+    } else if sizes.size > 1 {
+      command += " {option} {words.join(",")}"
+    }
   }
 
   command

@@ -2,7 +2,7 @@
 // and wherever two blanks overlap, a seam shares the overlap out.
 part guarantees
 
-import ./compartments { Layout, Misfit, are_spaced, follow }
+import ./compartments { Layout, Misfit, are_spaced, follow, share_equally }
 import ./fingers { EdgeLength, Fingers }
 import ./length { Length, Thickness }
 import ./panel { Joint, Panel, Seam }
@@ -77,6 +77,8 @@ pub type Box {
   claim are_spaced(@row_dividers, @request.depth, @request.thickness)
   claim follow(@column_dividers, @request.columns, @request.width, @request.thickness)
   claim follow(@row_dividers, @request.rows, @request.depth, @request.thickness)
+  claim share_equally(@column_dividers, @request.columns, @request.width, @request.thickness)
+  claim share_equally(@row_dividers, @request.rows, @request.depth, @request.thickness)
   claim @divider_height == (@request.divider_height else @request.height)
   claim @divider_height <= @request.height
   claim @up_dividers.suit(@divider_height, @request.thickness)

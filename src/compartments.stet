@@ -20,6 +20,7 @@ pub fn place_dividers(layout: Layout, inside: Length, thickness: Thickness) -> L
   claim succeeds == fits(layout, inside, thickness)
   claim if succeeds { are_spaced(result, inside, thickness) }
   claim if succeeds { follow(result, layout, inside, thickness) }
+  claim if succeeds { share_equally(result, layout, inside, thickness) }
 
   if layout.any(wanted => wanted is some(size) and size < thickness) {
     fail Misfit.too_narrow(thickness)
@@ -30,6 +31,7 @@ pub fn place_dividers(layout: Layout, inside: Length, thickness: Thickness) -> L
   if spare < sharers * thickness { fail Misfit.needs(inside - spare + sharers * thickness) }
   if sharers == 0 and spare > 0 { fail Misfit.leaves(spare) }
 
+  spec share = if sharers > 0 { spare / sharers } else { 0 }
   var dividers = List<Length>(), start = 0
   for index in 0..layout.size - 1 {
     invariant sharers == layout[index..].count(wanted => wanted is none)
@@ -46,12 +48,26 @@ pub fn place_dividers(layout: Layout, inside: Length, thickness: Thickness) -> L
       if layout[done] is some(size) { dividers[done] - start_of(dividers, done, thickness) == size }
     }
 
+    invariant share * sharers <= spare <= (share + 1) * sharers
+    invariant every done in 0..index {
+      if layout[done] is none {
+        share <= dividers[done] - start_of(dividers, done, thickness) <= share + 1
+      }
+    }
+
     size = Int(layout[index] else (spare / sharers))
     if layout[index] is none {
       spare -= size
       sharers -= 1
     }
 
+    // What's left has room for this divider, and for another compartment.
+    spec rest = layout[index + 1..]
+    prove sharers == rest.count(wanted => wanted is none) and spare >= sharers * thickness
+    prove rest.sum(wanted => Int(wanted else 0)) >= 0
+    prove spare + rest.sum(wanted => Int(wanted else 0)) >= thickness
+    prove (layout.size - 1 - index) * thickness >= thickness
+    prove inside - start - size >= 2 * thickness
     dividers.push(start + size)
     start += size + thickness
   }
@@ -61,6 +77,9 @@ pub fn place_dividers(layout: Layout, inside: Length, thickness: Thickness) -> L
 
 // The sizes of the compartments that these dividers make.
 pub fn sizes(dividers: [Length], inside: Length, thickness: Thickness) -> List<Int> {
+  claim result.size == dividers.size + 1
+  claim every index, size in result { size == size_of(dividers, index, inside, thickness) }
+
   var found = List<Int>(), start = 0
   for end in dividers + [inside] {
     found.push(end - start)
@@ -90,9 +109,29 @@ pub spec fn are_spaced(dividers: [Length], inside: Int, thickness: Int) -> Bool 
 // There are as many compartments as the layout has, and each that it gives a size has that size.
 pub spec fn follow(dividers: [Length], layout: [Length?], inside: Int, thickness: Int) -> Bool {
   dividers.size == layout.size - 1 and every index in 0..layout.size {
-    end = if index < dividers.size { Int(dividers[index]) } else { inside }
-    if layout[index] is some(size) { end - start_of(dividers, index, thickness) == size }
+    if layout[index] is some(size) { size_of(dividers, index, inside, thickness) == size }
   }
+}
+
+// The compartments that the layout gives no size differ by a micrometre at most.
+pub spec fn share_equally(
+  dividers: [Length],
+  layout: [Length?],
+  inside: Int,
+  thickness: Int,
+) -> Bool {
+  every a in 0..layout.size {
+    every b in 0..layout.size {
+      if layout[a] is none and layout[b] is none {
+        size_of(dividers, a, inside, thickness) <= size_of(dividers, b, inside, thickness) + 1
+      }
+    }
+  }
+}
+
+spec fn size_of(dividers: [Length], compartment: Int, inside: Int, thickness: Int) -> Int {
+  end = if 0 <= compartment < dividers.size { Int(dividers[compartment]) } else { inside }
+  end - start_of(dividers, compartment, thickness)
 }
 
 spec fn start_of(dividers: [Length], compartment: Int, thickness: Int) -> Int {
