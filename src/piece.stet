@@ -18,8 +18,8 @@ pub table View | right: Axis | right_sign: Int | down: Axis | down_sign: Int {
 // Its cuts lie between (0, 0) and (width, height).
 pub data Piece {
   name: Text,
-  width: Int,
-  height: Int,
+  width: Size,
+  height: Size,
   cuts: List<Contour>,
   engraving: List<Stroke> = [],
 }
