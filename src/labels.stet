@@ -19,6 +19,9 @@ const padding = 2
 // Places every label inside `field`, clear of the gaps and of each other. If they don't all fit,
 // they shrink together until they do.
 pub fn place(wishes: [Wish], field: Rect, gaps: [Rect]) -> List<Label> {
+  claim grant(result, wishes)
+  claim are_clear(result, field, gaps)
+
   obstacles = gaps.filter(gap => gap.overlaps(field))
   var step = largest_step
   while step > 0 {
@@ -30,8 +33,16 @@ pub fn place(wishes: [Wish], field: Rect, gaps: [Rect]) -> List<Label> {
 }
 
 fn place_at_size(wishes: [Wish], field: Rect, obstacles: [Rect], step: Int) -> List<Label>? {
+  require step > 0
+  claim if result is some(labels) {
+    grant(labels, wishes) and are_clear(labels, field, obstacles)
+  }
+
   var labels = List<Label>()
-  for Wish { text, is_framed, spots } in wishes {
+  for done, Wish { text, is_framed, spots } in wishes {
+    invariant grant(labels, wishes[..done])
+    invariant are_clear(labels, field, obstacles)
+
     own_step = if is_framed { step * 3 / 2 } else { step }
     width = (lettering.width(text) + 2 * padding) * own_step
     height = (lettering.height + 2 * padding) * own_step
@@ -51,6 +62,30 @@ fn place_at_size(wishes: [Wish], field: Rect, obstacles: [Rect], step: Int) -> L
   }
 
   labels
+}
+
+// Each wish has its label, with room for its text and two steps more on every side.
+spec fn grant(labels: [Label], wishes: [Wish]) -> Bool {
+  labels.size == wishes.size and every index, label in labels {
+    label.text == wishes[index].text
+      and label.is_framed == wishes[index].is_framed
+      and label.step > 0
+      and label.area.x.high - label.area.x.low == (6 * label.text.size + 2) * label.step
+      and label.area.y.high - label.area.y.low == 10 * label.step
+  }
+}
+
+// Every spot of a label is in the field, and not in a gap or in another label.
+pub spec fn are_clear(labels: [Label], field: Rect, gaps: [Rect]) -> Bool {
+  every index, label in labels {
+    every spot: Spot {
+      if label.area.has(spot) {
+        field.has(spot)
+          and not gaps.any(gap => gap.has(spot))
+          and every earlier in 0..index { not labels[earlier].area.has(spot) }
+      }
+    }
+  }
 }
 
 // A span that's centred as near to `middle` as it can be without leaving `limits`.

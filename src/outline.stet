@@ -7,6 +7,9 @@ pub data Rect { x: Span, y: Span }
 
 pub fn Rect.middle(self) -> Spot { Spot { x: @x.middle(), y: @y.middle() } }
 
+// Whether it covers the square of one micrometre whose top left is at this spot.
+pub fn Rect.has(self, spot: Spot) -> Bool { @x.has(spot.x) and @y.has(spot.y) }
+
 pub fn Rect.overlaps(self, other: Rect) -> Bool { @x.overlaps(other.x) and @y.overlaps(other.y) }
 
 // The corners of a closed cut, in order, with the material on the right of someone who follows it.
