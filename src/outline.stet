@@ -1,4 +1,6 @@
 // Finds the lines that the laser follows. As in SVG, x runs to the right and y down.
+part tracing
+
 import ./length { Length }
 import ./space { Span }
 
@@ -42,41 +44,159 @@ pub fn contours(blank: Rect, gaps: [Rect]) -> List<Contour> {
 
 // Sweeps from left to right, and finds an edge wherever material begins or ends.
 fn upright_edges(blank: Rect, gaps: [Rect]) -> List<Edge> {
-  var stops = gaps.flat_map(gap => [gap.x.low, gap.x.high]).filter(x => blank.x.has(x))
-  stops.extend([blank.x.low, blank.x.high])
-  stops.sort()
-  stops.dedup()
+  require 0 <= blank.x.low, 0 <= blank.y.low < blank.y.high
+  claim every edge in result { is_true_edge(edge, blank, gaps) }
+  claim every x: Int {
+    every y: Int {
+      crossings(result, x, y) == one_if(is_solid(blank, gaps, x, y))
+    }
+  }
 
-  var ahead = gaps.sorted_by(gap => -gap.x.low), crossed = List<Rect>()
-  var edges = List<Edge>(), before = List<Span>()
-  for x in stops {
+  stops = sweep_stops(blank, gaps)
+  var ahead = gaps.filter(gap => gap.overlaps(blank)).sorted_by(gap => -gap.x.low)
+  var crossed = List<Rect>(), edges = List<Edge>(), before = List<Span>()
+  for index, x in stops {
+    spec passed = if index > 0 { stops[index - 1] } else { min(-1, stops[0] - 1) }
+
+    invariant every later, gap in ahead {
+      gaps.has(gap)
+        and gap.y.low < gap.y.high
+        and every earlier in 0..later { gap.x.low <= ahead[earlier].x.low }
+    }
+
+    invariant every gap in crossed {
+      gaps.has(gap) and gap.y.low < gap.y.high and gap.x.low <= passed
+    }
+
+    invariant every gap in gaps {
+      if gap.overlaps(blank) { ahead.has(gap) or crossed.has(gap) or gap.x.high <= passed }
+    }
+
+    invariant is_column(before, blank, gaps, passed)
+    invariant every edge in edges { is_true_edge(edge, blank, gaps) }
+    invariant every column: Int {
+      every y: Int {
+        crossings(edges, column, y) == one_if(is_solid(blank, gaps, min(column, passed), y))
+      }
+    }
+
     while ahead.last() is some(gap) and gap.x.low <= x {
+      invariant every later, other in ahead {
+        gaps.has(other)
+          and other.y.low < other.y.high
+          and every earlier in 0..later { other.x.low <= ahead[earlier].x.low }
+      }
+
+      invariant every other in crossed {
+        gaps.has(other) and other.y.low < other.y.high and other.x.low <= x
+      }
+
+      invariant every other in gaps {
+        if other.overlaps(blank) {
+          ahead.has(other) or crossed.has(other) or other.x.high <= passed
+        }
+      }
+
       crossed.push(gap)
       _ = ahead.pop()
     }
 
+    prove passed < x
+    prove every column in passed..x {
+      every y: Int {
+        is_solid(blank, gaps, column, y) == is_solid(blank, gaps, passed, y)
+      }
+    }
+
     crossed.retain(gap => gap.x.has(x))
+    prove every gap in gaps {
+      if gap.overlaps(blank) and gap.x.has(x) { crossed.has(gap) }
+    }
+
     removed = crossed.map(gap => gap.y).sorted_by(span => span.low)
+    prove begin_in_order(removed)
+    prove every y: Int {
+      cover(removed, y) == any gap in crossed { gap.y.has(y) }
+    }
+
     after = if blank.x.has(x) { subtract([blank.y], removed) } else { List<Span>() }
-    for span in subtract(after, before) {
-      edges.push(Edge { start: Spot { x, y: span.high }, end: Spot { x, y: span.low } })
-    }
-
-    for span in subtract(before, after) {
-      edges.push(Edge { start: Spot { x, y: span.low }, end: Spot { x, y: span.high } })
-    }
-
+    prove is_column(after, blank, gaps, x)
+    prove is_column(before, blank, gaps, x - 1)
+    begun = edges_along(subtract(after, before), x, true)
+    ended = edges_along(subtract(before, after), x, false)
+    proof edges_are_true(begun, subtract(after, before), blank, gaps, x, true)
+    proof edges_are_true(ended, subtract(before, after), blank, gaps, x, false)
+    edges.append(begun)
+    edges.append(ended)
     before = after
   }
 
   edges
 }
 
+// Each place where the material may change, from left to right.
+fn sweep_stops(blank: Rect, gaps: [Rect]) -> List<Int> {
+  claim every later, x in result {
+    every earlier in 0..later { result[earlier] < x }
+  }
+
+  claim result.has(blank.x.low) and result.has(blank.x.high)
+  claim every gap in gaps {
+    (if blank.x.has(gap.x.low) { result.has(gap.x.low) })
+      and if blank.x.has(gap.x.high) { result.has(gap.x.high) }
+  }
+
+  sides = gaps.map(gap => gap.x.low) + gaps.map(gap => gap.x.high)
+  prove every gap in gaps { sides.has(gap.x.low) and sides.has(gap.x.high) }
+  var stops = sides.filter(x => blank.x.has(x))
+  stops.extend([blank.x.low, blank.x.high])
+  stops.sort()
+  stops.dedup()
+  stops
+}
+
+fn edges_along(spans: [Span], x: Int, is_up: Bool) -> List<Edge> {
+  spans.map(span => edge_along(span, x, is_up))
+}
+
+fn edge_along(span: Span, x: Int, is_up: Bool) -> Edge {
+  (top, bottom) = (Spot { x, y: span.low }, Spot { x, y: span.high })
+  if is_up { Edge { start: bottom, end: top } } else { Edge { start: top, end: bottom } }
+}
+
 // What's left of `spans` without `removed`. Both are in order, and only `removed` may overlap.
 pub fn subtract(spans: [Span], removed: [Span]) -> List<Span> {
+  spec is_orderly = are_separate(spans) and begin_in_order(removed)
+  claim if is_orderly {
+    are_separate(result) and every at: Int {
+      cover(result, at) == (cover(spans, at) and not cover(removed, at))
+    }
+  }
+
   var left = List<Span>(), next = 0, removed_until = Int.min_value()
-  for span in spans {
+  for index, span in spans {
+    invariant 0 <= next <= removed.size
+    invariant every passed in 0..next { removed[passed].high <= removed_until }
+    invariant if is_orderly {
+      are_separate(left)
+        and (index > 0 or (left.is_empty() and removed_until == Int.min_value()))
+        and if index > 0 {
+          until = max(spans[index - 1].high, removed_until)
+          (every kept in left { kept.high <= spans[index - 1].high })
+            and is_subtracted(left, spans, removed, until)
+        }
+    }
+
     while removed.get(next) is some(cut) and cut.low < span.high {
+      invariant 0 <= next <= removed.size
+      invariant every passed in 0..next { removed[passed].high <= removed_until }
+      invariant if is_orderly {
+        until = max(span.low, removed_until)
+        are_separate(left)
+          and (every kept in left { kept.high < until and kept.high <= span.high })
+          and is_subtracted(left, spans, removed, until)
+      }
+
       low = max(span.low, removed_until)
       if low < cut.low { left.push(Span(low, cut.low)) }
       removed_until = max(removed_until, cut.high)
