@@ -24,18 +24,80 @@ data Edge { start: Spot, end: Spot }
 // material that only touches at a corner. The outer contour comes last, since a piece may shift
 // once that's cut.
 pub fn contours(blank: Rect, gaps: [Rect]) -> List<Contour> {
+  // Every line runs along an edge of the material, and together they go round all of it once.
+  claim every contour in result { follows_material(contour, blank, gaps) }
+  claim every spot: Spot {
+    windings(result, spot.x, spot.y) == one_if(is_solid(blank, gaps, spot.x, spot.y))
+  }
+
   edges = upright_edges(blank, gaps)
   next = successors(edges)
+  prove every at in 0..edges.size {
+    is_level_border(edges[at].end, edges[next[at]].start, blank, gaps)
+  } by {
+    link_is_border(edges, edges[at], edges[next[at]], blank, gaps)
+  }
+
   var found = List<Contour>(), is_used = List.filled(edges.size, false)
   for first in 0..edges.size {
+    invariant is_used.size == edges.size and every done in 0..first { is_used[done] }
+    invariant every edge in 0..edges.size {
+      if is_used[next[edge]] { is_used[edge] }
+    }
+
+    invariant every done in found { follows_material(done, blank, gaps) }
+    invariant every spot: Spot {
+      windings(found, spot.x, spot.y) == used_crossings(edges, is_used, spot.x, spot.y)
+    }
+
     var contour = List<Spot>(), at = first
     while not is_used[at] {
+      invariant 0 <= at < edges.size
+      invariant is_used.size == edges.size and every done in 0..first { is_used[done] }
+      invariant contour.size % 2 == 0
+      invariant if contour.is_empty() {
+        at == first and every edge in 0..edges.size {
+          if is_used[next[edge]] { is_used[edge] }
+        }
+      } else {
+        is_used[first]
+          and (at == first or not is_used[at])
+          and contour[0] == edges[first].start
+          and is_level_border(contour[contour.size - 1], edges[at].start, blank, gaps)
+          and every edge in 0..edges.size {
+            if next[edge] == at or (is_used[next[edge]] and next[edge] != first) { is_used[edge] }
+          }
+      }
+
+      invariant every side in 1..contour.size {
+        is_side(side - 1, contour[side - 1], contour[side], blank, gaps)
+      }
+
+      invariant every spot: Spot {
+        windings(found, spot.x, spot.y) + path_crossings(contour, spot.x, spot.y)
+          == used_crossings(edges, is_used, spot.x, spot.y)
+      }
+
+      spec (was_used, path) = (is_used, contour)
       is_used[at] = true
       contour.extend([edges[at].start, edges[at].end])
+      prove every spot: Spot {
+        used_crossings(edges, is_used, spot.x, spot.y)
+            - used_crossings(edges, was_used, spot.x, spot.y)
+          == path_crossings(contour, spot.x, spot.y) - path_crossings(path, spot.x, spot.y)
+      } by {
+        using_an_edge(edges, was_used, is_used, at, spot.x, spot.y)
+        adding_an_edge(path, contour, edges[at], spot.x, spot.y)
+      }
+
       at = next[at]
     }
 
     if not contour.is_empty() { found.push(contour) }
+  }
+
+  prove every spot: Spot {
+    used_crossings(edges, is_used, spot.x, spot.y) == crossings(edges, spot.x, spot.y)
   }
 
   found.reverse()
@@ -213,11 +275,41 @@ pub fn subtract(spans: [Span], removed: [Span]) -> List<Span> {
 // For each edge, the one that follows it. A level stretch joins one edge's end to another's start,
 // and those stretches never overlap, so in reading order the nth end meets the nth start.
 fn successors(edges: [Edge]) -> List<Int> {
+  claim result.size == edges.size and every next in result { 0 <= next < edges.size }
+  claim every later, next in result {
+    every earlier in 0..later { result[earlier] != next }
+  }
+
+  claim every at, next in result { have_same_rank(edges, edges[at].end, edges[next].start) }
+
   indexes = List.filled_by(edges.size, at => Int(at))
   by_end = indexes.sorted_by(at => (edges[at].end.y, edges[at].end.x))
   by_start = indexes.sorted_by(at => (edges[at].start.y, edges[at].start.x))
   var next = List.filled(edges.size, 0)
-  for rank, at in by_end { next[at] = by_start[rank] }
+  prove every later, at in by_end {
+    0 <= at < edges.size and every earlier in 0..later { by_end[earlier] != at }
+  }
+
+  prove every later, at in by_start {
+    0 <= at < edges.size and every earlier in 0..later { by_start[earlier] != at }
+  }
+
+  for rank, at in by_end {
+    invariant next.size == edges.size
+      and every done in 0..rank { next[by_end[done]] == by_start[done] }
+
+    next[at] = by_start[rank]
+  }
+
+  prove every at in 0..edges.size { by_end.has(at) }
+  spec ends = by_end.map(at => edges[at].end)
+  spec starts = by_start.map(at => edges[at].start)
+  prove is_permutation(ends, edges.map(edge => edge.end))
+  prove is_permutation(starts, edges.map(edge => edge.start))
+  prove every rank in 0..edges.size { have_same_rank(edges, ends[rank], starts[rank]) } by {
+    ranks_in_order(edges, ends, starts, rank)
+  }
+
   next
 }
 
