@@ -1,5 +1,5 @@
 // Finds the lines that the laser follows. As in SVG, x runs to the right and y down.
-part tracing
+part tracing, burning
 
 import ./length { Length }
 import ./space { Span }
@@ -23,7 +23,7 @@ data Edge { start: Spot, end: Spot }
 // Returns the contours of a blank with gaps cut out of it. The gaps may overlap, but must not leave
 // material that only touches at a corner. The outer contour comes last, since a piece may shift
 // once that's cut.
-pub fn contours(blank: Rect, gaps: [Rect]) -> List<Contour> {
+fn contours(blank: Rect, gaps: [Rect]) -> List<Contour> {
   // Every line runs along an edge of the material, and together they go round all of it once.
   claim every contour in result { follows_material(contour, blank, gaps) }
   claim every spot: Spot {
@@ -313,11 +313,43 @@ fn successors(edges: [Edge]) -> List<Int> {
   next
 }
 
+// Returns the lines for the beam to follow.
+pub fn cut_lines(blank: Rect, gaps: [Rect], kerf: Length) -> List<Contour> {
+  // Once it has burned along them, what's left is the material, no more and no less.
+  claim if admits_beam(blank, gaps, kerf) {
+    every spot: Spot {
+      survives(result, kerf, spot.x, spot.y) == is_solid(blank, gaps, spot.x, spot.y)
+    }
+  }
+
+  claim stay_within(result, blank.x.high + kerf, blank.y.high + kerf)
+
+  exact = contours(blank, gaps)
+  lines = exact.map(contour => allow_for_kerf(contour, kerf))
+  prove every index, contour in exact { is_moved(contour, lines[index], kerf) }
+  prove if admits_beam(blank, gaps, kerf) {
+    every spot: Spot {
+      survives(lines, kerf, spot.x, spot.y) == is_solid(blank, gaps, spot.x, spot.y)
+    }
+  } by {
+    prove every spot: Spot {
+      survives(lines, kerf, spot.x, spot.y) == is_solid(blank, gaps, spot.x, spot.y)
+    } by {
+      moved_contours_leave_material(exact, lines, blank, gaps, kerf, spot.x, spot.y)
+    }
+  }
+
+  proof moved_contours_stay_near(exact, lines, blank, gaps, kerf)
+  lines
+}
+
 // Moves a contour half a kerf away from its material, so that the beam burns only waste. To keep to
 // whole micrometres, it also shifts it half a kerf right and down: an edge that faces left or up
 // stays, and one that faces right or down moves by the whole kerf. The kerf has to be narrower than
 // every gap.
-pub fn allow_for_kerf(contour: [Spot], kerf: Length) -> Contour {
+fn allow_for_kerf(contour: [Spot], kerf: Length) -> Contour {
+  claim is_moved(contour, result, kerf)
+
   List.filled_by(contour.size, at => {
     before = contour[(at + contour.size - 1) % contour.size]
     after = contour[(at + 1) % contour.size]

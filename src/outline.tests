@@ -5,7 +5,7 @@ fn rect(left: Int, top: Int, right: Int, bottom: Int) -> Rect {
 fn show(contour: [Spot]) -> Text { contour.map(spot => "{spot.x},{spot.y}").join(" ") }
 
 fn cuts(gaps: [Rect], kerf: Length) -> List<Text> {
-  contours(rect(0, 0, 30, 20), gaps).map(contour => show(allow_for_kerf(contour, kerf)))
+  cut_lines(rect(0, 0, 30, 20), gaps, kerf).map(contour => show(contour))
 }
 
 test "gaps that overlap or touch make one notch" {

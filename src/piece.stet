@@ -52,7 +52,7 @@ pub fn Piece.new(
     name,
     width: blank.x.length() + kerf,
     height: blank.y.length() + kerf,
-    cuts: outline.contours(blank, gaps).map(contour => outline.allow_for_kerf(contour, kerf)),
+    cuts: outline.cut_lines(blank, gaps, kerf),
     // Allowing for the kerf shifted the cuts, and the engraving has to follow.
     engraving: engraving.map(stroke => stroke.map(spot => Spot {
       x: spot.x + kerf / 2,
