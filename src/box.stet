@@ -1,6 +1,6 @@
 // Turns a request into panels. Every panel starts as a blank that reaches the outside of the box,
 // and wherever two blanks overlap, a seam shares the overlap out.
-part guarantees, fitting, one_piece
+part guarantees, fitting, one_piece, cuttable
 
 import ./compartments { Layout, Misfit, are_spaced, follow, share_equally }
 import ./fingers { EdgeLength, Fingers }

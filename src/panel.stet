@@ -51,6 +51,41 @@ pub spec fn Panel.has(self, point: Point) -> Bool {
     and not @joints.any(joint => joint.yields(point))
 }
 
+// Whether every cut goes right through the panel, along this axis, as a laser's does.
+pub spec fn Panel.is_flat(self, through: Axis) -> Bool {
+  (every cutout in @cutouts { cutout.on(through) == @blank.on(through) })
+    and every joint in @joints {
+      joint.seam.along != through and joint.seam.strip.on(through) == @blank.on(through)
+    }
+}
+
+// Whether a beam of this width fits wherever the panel has no material. Two points that are that
+// near to each other never have a slit between them, and never face each other across a corner.
+pub spec fn Panel.admits_beam(self, kerf: Int) -> Bool {
+  every a: Point {
+    every b: Point {
+      if @has(a) and @has(b) and are_near(a, b, kerf) {
+        (every axis: Axis { @has(a.aligned(axis, b)) or @has(b.aligned(axis, a)) })
+          and every between: Point {
+            if is_on_line(between, a, b) { @has(between) }
+          }
+      }
+    }
+  }
+}
+
+pub spec fn are_near(a: Point, b: Point, distance: Int) -> Bool {
+  (a.x - b.x).abs() <= distance and (a.y - b.y).abs() <= distance and (a.z - b.z).abs() <= distance
+}
+
+// Whether a point is on a line from a to b that runs along an axis.
+pub spec fn is_on_line(point: Point, a: Point, b: Point) -> Bool {
+  ((a.x == b.x and a.y == b.y) or (a.x == b.x and a.z == b.z) or (a.y == b.y and a.z == b.z))
+    and min(a.x, b.x) <= point.x <= max(a.x, b.x)
+    and min(a.y, b.y) <= point.y <= max(a.y, b.y)
+    and min(a.z, b.z) <= point.z <= max(a.z, b.z)
+}
+
 // Everything that's cut out of the blank. The blocks may overlap.
 pub fn Panel.gaps(self) -> List<Block> {
   claim every point: Point {

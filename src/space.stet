@@ -16,6 +16,15 @@ pub fn Point.on(self, axis: Axis) -> Int {
   }
 }
 
+// This point, moved along an axis until it's level with another.
+pub spec fn Point.aligned(self, axis: Axis, source: Point) -> Point {
+  match axis {
+    :x => Point { ..self, x: source.x }
+    :y => Point { ..self, y: source.y }
+    :z => Point { ..self, z: source.z }
+  }
+}
+
 // From low up to high, but not including it, so spans that only touch share nothing.
 pub data Span { low: Int, high: Int }
 
