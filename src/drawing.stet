@@ -1,28 +1,67 @@
 // Draws every part of a box, with its assembly letters.
-import ./box { Box, Part }
+import ./box { Box, Part, gaps_admit_the_beam, panels_are_flat }
 import ./labels { Label, Wish }
 import ./length { Length }
 import ./lettering
 import ./outline { Rect, Spot }
 import ./panel { Joint, Panel }
 import ./piece { Piece, View }
+import ./space { Point }
 
 pub fn pieces(box: Box, kerf: Length) -> List<Piece> {
-  box.parts().map(part => {
-    panel = box.panel(part)
-    var engraving = letters(box, part).flat_map(label => label.strokes())
+  proved require kerf < box.request.thickness
 
-    // The plug has no joints, so its outline shows where to glue it.
-    if part == :cover {
-      engraving.push(labels.frame(view(part).flatten(panel, box.blank(:plug))))
-    }
+  // Each part has a piece. Once the beam has burned along its cuts, what's left is exactly that
+  // part's panel.
+  claim result.size == box.parts().size
+  claim every index, part in box.parts() {
+    result[index].leaves(box.panel(part), view(part), kerf)
+      and outline.stay_within(result[index].cuts, result[index].width, result[index].height)
+  }
 
-    Piece(name(part), panel, view(part), kerf, engraving)
-  })
+  box.parts().map(part => piece_for(box, part, kerf))
+}
+
+fn piece_for(box: Box, part: Part, kerf: Length) -> Piece {
+  claim if box.parts().has(part) and kerf < box.request.thickness {
+    result.leaves(box.panel(part), view(part), kerf)
+  }
+
+  claim outline.stay_within(result.cuts, result.width, result.height)
+
+  panel = box.panel(part)
+  var engraving = letters(box, part).flat_map(label => label.strokes())
+
+  // The plug has no joints, so its outline shows where to glue it.
+  if part == :cover {
+    engraving.push(labels.frame(view(part).flatten(panel, box.blank(:plug))))
+  }
+
+  prove if box.parts().has(part) and kerf < box.request.thickness {
+    panel.is_flat(view(part).through()) and panel.admits_beam(kerf)
+  } by {
+    panels_are_flat(box, part)
+    gaps_admit_the_beam(box, part, kerf)
+  }
+
+  Piece(name(part), panel, view(part), kerf, engraving)
 }
 
 // Beside each joint, the letter of the part that goes there. Then the part's own letter, framed.
 fn letters(box: Box, part: Part) -> List<Label> {
+  // Every label lies wholly on the panel's material.
+  claim if box.parts().has(part) {
+    every label in result {
+      every point: Point {
+        every spot: Spot {
+          if label.area.has(spot) and view(part).shows(box.panel(part), point, spot) {
+            box.panel(part).has(point)
+          }
+        }
+      }
+    }
+  }
+
   panel = box.panel(part)
   side = view(part)
   field = side.flatten(panel, panel.blank.shared_with(box.inside()))
@@ -43,6 +82,7 @@ fn letters(box: Box, part: Part) -> List<Label> {
     spots: bays.map(x => Spot { x, y: field.y.middle() }),
   })
 
+  prove if box.parts().has(part) { panel.is_flat(side.through()) } by { panels_are_flat(box, part) }
   labels.place(wishes, field, side.gaps(panel))
 }
 

@@ -30,6 +30,11 @@ pub spec fn Joint.yields(self, point: Point) -> Bool {
 
 pub fn Joint.gaps(self) -> List<Block> {
   claim every point: Point { result.any(gap => gap.has(point)) == @yields(point) }
+  claim every axis: Axis {
+    if axis != @seam.along {
+      every gap in result { gap.on(axis) == @seam.strip.on(axis) }
+    }
+  }
 
   var gaps = List<Block>()
   for index in 0..@seam.fingers.count {
@@ -53,7 +58,8 @@ pub spec fn Panel.has(self, point: Point) -> Bool {
 
 // Whether every cut goes right through the panel, along this axis, as a laser's does.
 pub spec fn Panel.is_flat(self, through: Axis) -> Bool {
-  (every cutout in @cutouts { cutout.on(through) == @blank.on(through) })
+  @blank.on(through).low < @blank.on(through).high
+    and (every cutout in @cutouts { cutout.on(through) == @blank.on(through) })
     and every joint in @joints {
       joint.seam.along != through and joint.seam.strip.on(through) == @blank.on(through)
     }
@@ -90,6 +96,12 @@ pub spec fn is_on_line(point: Point, a: Point, b: Point) -> Bool {
 pub fn Panel.gaps(self) -> List<Block> {
   claim every point: Point {
     @has(point) == (@blank.has(point) and not result.any(gap => gap.has(point)))
+  }
+
+  claim every through: Axis {
+    if @is_flat(through) {
+      every gap in result { gap.on(through) == @blank.on(through) }
+    }
   }
 
   var gaps = copy @cutouts

@@ -1,9 +1,11 @@
 // Lays a panel flat, as a piece for the laser to cut.
+part flattening
+
 import ./length { Length }
 import ./lettering { Stroke }
 import ./outline { Contour, Rect, Spot }
-import ./panel { Panel }
-import ./space { Axis, Block, Span }
+import ./panel { Panel, are_near, is_on_line }
+import ./space { Axis, Block, Point, Span }
 
 // Where a panel is seen from, and so which axes run to the right and down in its drawing.
 pub table View | right: Axis | right_sign: Int | down: Axis | down_sign: Int {
@@ -37,7 +39,26 @@ fn measured_from(whole: Span, part: Span, sign: Int) -> Span {
   Span(whole.high - part.high, whole.high - part.low)
 }
 
-pub fn View.gaps(self, panel: Panel) -> List<Rect> { panel.gaps().map(gap => @flatten(panel, gap)) }
+pub fn View.gaps(self, panel: Panel) -> List<Rect> {
+  claim every blank: Rect {
+    if panel.is_flat(@through()) and @is_flattened(panel, panel.blank, blank) {
+      @depicts(panel, blank, result)
+    }
+  }
+
+  blocks = panel.gaps()
+  rects = blocks.map(gap => @flatten(panel, gap))
+  prove every index, block in blocks { @is_flattened(panel, block, rects[index]) }
+  prove every blank: Rect {
+    if panel.is_flat(@through()) and @is_flattened(panel, panel.blank, blank) {
+      @depicts(panel, blank, rects)
+    }
+  } by {
+    flattening_keeps_shape(self, panel, blank, blocks, rects)
+  }
+
+  rects
+}
 
 pub fn Piece.new(
   name: Str,
@@ -46,8 +67,19 @@ pub fn Piece.new(
   kerf: Length,
   engraving: [Stroke] = [],
 ) -> Piece {
+  claim outline.stay_within(result.cuts, result.width, result.height)
+  claim if panel.is_flat(view.through()) and panel.admits_beam(kerf) {
+    result.leaves(panel, view, kerf)
+  }
+
   blank = view.flatten(panel, panel.blank)
   gaps = view.gaps(panel)
+  prove if panel.is_flat(view.through()) and panel.admits_beam(kerf) {
+    outline.admits_beam(blank, gaps, kerf)
+  } by {
+    flattening_admits_beam(view, panel, blank, gaps, kerf)
+  }
+
   Piece {
     name,
     width: blank.x.length() + kerf,
