@@ -66,7 +66,7 @@ pub proof fn fingers_are_sound(box: Box, part: Part, mate: Part, index: Int) {
     (seam.fingers.count % 2 == 1 or (is_divider(part) and is_divider(mate)))
       and if 0 <= index < seam.fingers.count {
         finger = seam.finger(index).shared_with(between_corners(box)).on(seam.along)
-        finger.length() >= box.request.thickness
+        finger.high - finger.low >= box.request.thickness
       }
   }
 }

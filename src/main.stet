@@ -14,6 +14,10 @@ import ./summary
 import ./svg
 import ./test_joint
 
+// Nothing is drawn or saved for a box that was refused, so an existing file is left alone.
+claim before io.save_or_print(_, _) { Box.new returned _ }
+claim never uses files except [io.save_or_print]
+
 fn main() -> u8 {
   options = cli.read<Options>("fingerbox") catch e { return cli.report(e) }
   box = Box(options.request()) catch refusal { return report_error(1, refusal.message()) }

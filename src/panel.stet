@@ -17,6 +17,9 @@ pub data Panel {
 
 // The part of the strip that one finger fills.
 pub fn Seam.finger(self, index: Int) -> Block {
+  require 0 <= index < @fingers.count
+  claim never panics
+
   @strip.replacing(@along, @fingers.span(index, @strip.on(@along)))
 }
 
