@@ -49,7 +49,8 @@ fn piece_for(box: Box, part: Part, kerf: Length) -> Piece {
 
 // Beside each joint, the letter of the part that goes there. Then the part's own letter, framed.
 fn letters(box: Box, part: Part) -> List<Label> {
-  // Every label lies wholly on the panel's material.
+  // There's a label for each joint and one more, and each lies wholly on the panel's material.
+  claim result.size == box.parts().count(mate => box.joint(part, mate) is not none) + 1
   claim if box.parts().has(part) {
     every label in result {
       every point: Point {
