@@ -400,3 +400,35 @@ test "the test joint says which kerf it was cut for" (order: Order) with scenari
     expect Engraving.read(drawn.engraving).words.map(word => copy word.text).join(" ") == text
   }
 }
+
+fn listed(lengths: [Int], separator: Str) -> Text {
+  lengths.map(length => typed(length)).join(separator) + " mm"
+}
+
+test "the sizes on standard error are those of the drawing, and of the box that it makes" (
+  generated: Order,
+) with scenarios {
+  set_time_limit(120s)
+  order = Order { ..generated, lid: each(Style.all) }
+  result = run(order.command())
+  drawing = workshop.read_drawing(result.stdout)
+  assembly = order.build_from(drawing)
+  extents = order.poses().keys().map(name => assembly.extent(name))
+  outside = [0, 1, 2].map(axis => {
+    ends = extents.flat_map(extent => [extent.low[axis], extent.high[axis]]).sorted()
+    ends[ends.size - 1] - ends[0]
+  })
+
+  var expected: List<Text> = [
+    "Inside: {listed(order.inside(), " x ")}",
+    "Outside: {listed(outside, " x ")}",
+  ]
+  for axis, title in ["Columns", "Rows"] {
+    sizes = order.compartments(axis)
+    if sizes.size > 1 { expected.push("{title}: {listed(sizes, ", ")}") }
+  }
+
+  page = listed([drawing.width, drawing.height], " x ")
+  expected.push("Drawing: {page}. Engrave the blue lines, then cut the red.")
+  expect result.stderr.lines()[extents.size..].join("\n") == expected.join("\n")
+}
