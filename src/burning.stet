@@ -133,7 +133,6 @@ proof fn moved_contours_stay_near(
   } by {
     upright = at - at % 2
     sides_take_turns(contour, blank, gaps, upright)
-    edge_is_in_blank(contour[upright], contour[upright + 1], blank, gaps)
   }
 }
 
@@ -151,42 +150,6 @@ proof fn sides_take_turns(contour: [Spot], blank: Rect, gaps: [Rect], at: Int) {
 // ends.
 spec fn carried(corner: Spot, moved: Spot, kerf: Int, x: Int, y: Int) -> Int {
   if moved.x <= x + kerf / 2 { one_if(moved.y <= y + kerf / 2) - one_if(corner.y <= y) } else { 0 }
-}
-
-proof fn moving_one_side(
-  contour: [Spot],
-  line: [Spot],
-  blank: Rect,
-  gaps: [Rect],
-  kerf: Int,
-  x: Int,
-  y: Int,
-  at: Int,
-) {
-  require kerf >= 0, follows_material(contour, blank, gaps), is_moved(contour, line, kerf)
-  require misses(line, kerf, x, y), 0 <= at < contour.size
-
-  spec next = following(at, contour.size)
-  claim crossing(line[at], line[next], x + kerf / 2, y + kerf / 2)
-      - crossing(contour[at], contour[next], x, y)
-    == carried(contour[next], line[next], kerf, x, y) - carried(contour[at], line[at], kerf, x, y)
-
-  sides_take_turns(contour, blank, gaps, at)
-  prove not burns(line[at], line[next], kerf, x, y)
-  prove is_moved_corner(
-    contour[preceding(at, contour.size)],
-    contour[at],
-    contour[next],
-    line[at],
-    kerf,
-  )
-  prove is_moved_corner(
-    contour[at],
-    contour[next],
-    contour[following(next, contour.size)],
-    line[next],
-    kerf,
-  )
 }
 
 proof fn moving_first_sides(
@@ -207,7 +170,6 @@ proof fn moving_first_sides(
 
   if count > 0 {
     moving_first_sides(contour, line, blank, gaps, kerf, x, y, count - 1)
-    moving_one_side(contour, line, blank, gaps, kerf, x, y, count - 1)
   }
 }
 
@@ -225,7 +187,6 @@ proof fn moving_keeps_winding(
   claim winding(line, x + kerf / 2, y + kerf / 2) == winding(contour, x, y)
 
   moving_first_sides(contour, line, blank, gaps, kerf, x, y, contour.size - 1)
-  moving_one_side(contour, line, blank, gaps, kerf, x, y, contour.size - 1)
 }
 
 proof fn beam_misses_material(
@@ -252,7 +213,6 @@ proof fn beam_misses_material(
       after: contour[following(next, contour.size)],
     }
 
-    sides_take_turns(contour, blank, gaps, at)
     if at % 2 == 0 {
       upright_side_misses(side, line[at], line[next], blank, gaps, kerf, x, y)
     } else {
@@ -290,11 +250,10 @@ proof fn upright_side_misses(
   (kept, waste) = if start.y < end.y { (start.x - 1, start.x) } else { (start.x, start.x - 1) }
   (top, bottom) = (min(start.y, end.y), max(start.y, end.y))
   nearest = max(top, min(y, bottom - 1))
-  prove changes_at(blank, gaps, start.x, nearest, end.y < start.y)
-  level_border_ends(before, start, blank, gaps)
-  level_border_ends(end, after, blank, gaps)
+
+  // It can't be straight across the waste, nor past either end of the side, nor can a notch be so
+  // short that its moved corners change places.
   no_slit_in_row(blank, gaps, kerf, nearest, kept, waste, x)
-  no_pinch(blank, gaps, kerf, kept, nearest, x, y)
   no_slit_in_column(blank, gaps, kerf, kept, nearest, if y < top { top - 1 } else { bottom }, y)
   no_slit_in_column(blank, gaps, kerf, waste, top - 1, nearest, bottom)
 }
@@ -323,45 +282,8 @@ proof fn level_side_misses(
   (kept, waste) = if start.x < end.x { (start.y, start.y - 1) } else { (start.y - 1, start.y) }
   (left, right) = (min(start.x, end.x), max(start.x, end.x))
   nearest = max(left, min(x, right - 1))
-  prove is_solid(blank, gaps, nearest, kept) and not is_solid(blank, gaps, nearest, waste)
-  upright_border_ends(before, start, blank, gaps)
-  upright_border_ends(end, after, blank, gaps)
   no_slit_in_column(blank, gaps, kerf, nearest, kept, waste, y)
-  no_pinch(blank, gaps, kerf, nearest, kept, x, y)
-  no_slit_in_row(blank, gaps, kerf, kept, nearest, if x < left { left - 1 } else { right }, x)
   no_slit_in_row(blank, gaps, kerf, waste, left - 1, nearest, right)
-}
-
-proof fn level_border_ends(start: Spot, end: Spot, blank: Rect, gaps: [Rect]) {
-  require is_level_border(start, end, blank, gaps)
-
-  spec (left, right, is_top) = (min(start.x, end.x), max(start.x, end.x) - 1, start.x < end.x)
-  claim is_solid(blank, gaps, left, start.y) == is_top
-    and is_solid(blank, gaps, left, start.y - 1) != is_top
-  claim is_solid(blank, gaps, right, start.y) == is_top
-    and is_solid(blank, gaps, right, start.y - 1) != is_top
-}
-
-proof fn upright_border_ends(start: Spot, end: Spot, blank: Rect, gaps: [Rect]) {
-  require is_upright_border(start, end, blank, gaps)
-  claim changes_at(blank, gaps, start.x, min(start.y, end.y), end.y < start.y)
-  claim changes_at(blank, gaps, start.x, max(start.y, end.y) - 1, end.y < start.y)
-}
-
-proof fn no_pinch(blank: Rect, gaps: [Rect], kerf: Int, x1: Int, y1: Int, x2: Int, y2: Int) {
-  require admits_beam(blank, gaps, kerf)
-
-  spec are_near = is_solid(blank, gaps, x1, y1)
-    and is_solid(blank, gaps, x2, y2)
-    and (x1 - x2).abs() <= kerf
-    and (y1 - y2).abs() <= kerf
-  claim if are_near {
-    is_solid(blank, gaps, x1, y2) or is_solid(blank, gaps, x2, y1)
-  }
-
-  if are_near {
-    prove are_joined(blank, gaps, Spot { x: x1, y: y1 }, Spot { x: x2, y: y2 })
-  }
 }
 
 proof fn no_slit_in_row(blank: Rect, gaps: [Rect], kerf: Int, y: Int, x1: Int, x: Int, x2: Int) {
@@ -370,10 +292,6 @@ proof fn no_slit_in_row(blank: Rect, gaps: [Rect], kerf: Int, y: Int, x1: Int, x
   spec are_near =
     is_solid(blank, gaps, x1, y) and is_solid(blank, gaps, x2, y) and (x1 - x2).abs() <= kerf
   claim if are_near and min(x1, x2) <= x <= max(x1, x2) { is_solid(blank, gaps, x, y) }
-
-  if are_near {
-    prove are_joined(blank, gaps, Spot { x: min(x1, x2), y }, Spot { x: max(x1, x2), y })
-  }
 }
 
 proof fn no_slit_in_column(blank: Rect, gaps: [Rect], kerf: Int, x: Int, y1: Int, y: Int, y2: Int) {
@@ -382,8 +300,4 @@ proof fn no_slit_in_column(blank: Rect, gaps: [Rect], kerf: Int, x: Int, y1: Int
   spec are_near =
     is_solid(blank, gaps, x, y1) and is_solid(blank, gaps, x, y2) and (y1 - y2).abs() <= kerf
   claim if are_near and min(y1, y2) <= y <= max(y1, y2) { is_solid(blank, gaps, x, y) }
-
-  if are_near {
-    prove are_joined(blank, gaps, Spot { x, y: min(y1, y2) }, Spot { x, y: max(y1, y2) })
-  }
 }

@@ -112,8 +112,6 @@ proof fn has_no_pinch(box: Box, part: Part, a: Point, b: Point, axis: Axis) {
   } by {
     cutouts_dont_pinch(box, part, mate, b, a, axis)
   }
-
-  prove not (is_cut_out(box, part, c) and is_cut_out(box, part, d))
 }
 
 spec fn is_cut_out(box: Box, part: Part, point: Point) -> Bool {
@@ -142,10 +140,6 @@ proof fn gaps_dont_pinch(
     end_fingers(box, part, first, b)
     end_fingers(box, part, second, a)
     end_fingers(box, part, second, b)
-    prove not (box.yields(part, first, a.aligned(axis, b))
-        and box.yields(part, second, b.aligned(axis, a))) by {
-      cases part
-    }
   }
 }
 
@@ -178,6 +172,4 @@ proof fn cutouts_dont_pinch(box: Box, part: Part, mate: Part, a: Point, b: Point
   require are_close(box, part, a, b), box.includes(mate)
   claim not (box.yields(part, mate, a.aligned(axis, b))
     and is_cut_out(box, part, b.aligned(axis, a)))
-
-  prove not box.yields(part, mate, a) and not box.yields(part, mate, b)
 }

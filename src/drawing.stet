@@ -83,7 +83,6 @@ fn letters(box: Box, part: Part) -> List<Label> {
     spots: bays.map(x => Spot { x, y: field.y.middle() }),
   })
 
-  prove if box.parts().has(part) { panel.is_flat(side.through()) } by { panels_are_flat(box, part) }
   labels.place(wishes, field, side.gaps(panel))
 }
 

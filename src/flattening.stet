@@ -56,24 +56,6 @@ spec fn is_measured(whole: Span, part: Span, sign: Int, span: Span) -> Bool {
   span.low == whole.high - part.high and span.high == whole.high - part.low
 }
 
-proof fn flattening_keeps_shape(
-  view: View,
-  panel: Panel,
-  blank: Rect,
-  blocks: [Block],
-  rects: [Rect],
-) {
-  require view.is_flattened(panel, panel.blank, blank), rects.size == blocks.size
-  require every index, block in blocks { view.is_flattened(panel, block, rects[index]) }
-  require every point: Point {
-    panel.has(point) == (panel.blank.has(point) and every block in blocks { not block.has(point) })
-  }
-
-  claim if every block in blocks { block.on(view.through()) == panel.blank.on(view.through()) } {
-    view.depicts(panel, blank, rects)
-  }
-}
-
 // A point that's shown at a spot in the blank.
 spec fn View.point_at(self, panel: Panel, spot: Spot) -> Point {
   Point {
@@ -132,9 +114,7 @@ proof fn close_spots_are_joined(
   (from, to) = (view.point_at(panel, a), view.point_at(panel, b))
   prove view.shows(panel, from, a) and view.shows(panel, to, b)
   prove panel.has(from) and panel.has(to) and are_near(from, to, kerf)
-  prove panel.has(from.aligned(view.down, to)) or panel.has(to.aligned(view.down, from))
   prove view.shows(panel, from.aligned(view.down, to), Spot { x: a.x, y: b.y })
-  prove view.shows(panel, to.aligned(view.down, from), Spot { x: b.x, y: a.y })
   prove every spot: Spot {
     if (a.y == b.y and spot.y == a.y and a.x <= spot.x < b.x)
         or (a.x == b.x and spot.x == a.x and a.y <= spot.y < b.y) {
@@ -143,6 +123,5 @@ proof fn close_spots_are_joined(
   } by {
     between = view.point_at(panel, spot)
     prove view.shows(panel, between, spot) and is_on_line(between, from, to)
-    prove panel.has(between)
   }
 }

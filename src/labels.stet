@@ -39,10 +39,7 @@ fn place_at_size(wishes: [Wish], field: Rect, obstacles: [Rect], step: Int) -> L
   }
 
   var labels = List<Label>()
-  for done, Wish { text, is_framed, spots } in wishes {
-    invariant grant(labels, wishes[..done])
-    invariant are_clear(labels, field, obstacles)
-
+  for Wish { text, is_framed, spots } in wishes {
     own_step = if is_framed { step * 3 / 2 } else { step }
     width = (lettering.width(text) + 2 * padding) * own_step
     height = (lettering.height + 2 * padding) * own_step

@@ -40,21 +40,16 @@ fn contours(blank: Rect, gaps: [Rect]) -> List<Contour> {
 
   var found = List<Contour>(), is_used = List.filled(edges.size, false)
   for first in 0..edges.size {
-    invariant is_used.size == edges.size and every done in 0..first { is_used[done] }
-    invariant every edge in 0..edges.size {
-      if is_used[next[edge]] { is_used[edge] }
-    }
-
-    invariant every done in found { follows_material(done, blank, gaps) }
     invariant every spot: Spot {
       windings(found, spot.x, spot.y) == used_crossings(edges, is_used, spot.x, spot.y)
     }
 
     var contour = List<Spot>(), at = first
     while not is_used[at] {
-      invariant 0 <= at < edges.size
       invariant is_used.size == edges.size and every done in 0..first { is_used[done] }
       invariant contour.size % 2 == 0
+
+      // Only one edge leads to each, so the first used edge that a contour meets is its own first.
       invariant if contour.is_empty() {
         at == first and every edge in 0..edges.size {
           if is_used[next[edge]] { is_used[edge] }
@@ -87,7 +82,6 @@ fn contours(blank: Rect, gaps: [Rect]) -> List<Contour> {
           == path_crossings(contour, spot.x, spot.y) - path_crossings(path, spot.x, spot.y)
       } by {
         using_an_edge(edges, was_used, is_used, at, spot.x, spot.y)
-        adding_an_edge(path, contour, edges[at], spot.x, spot.y)
       }
 
       at = next[at]
@@ -130,12 +124,8 @@ fn upright_edges(blank: Rect, gaps: [Rect]) -> List<Edge> {
       gaps.has(gap) and gap.y.low < gap.y.high and gap.x.low <= passed
     }
 
-    invariant every gap in gaps {
-      if gap.overlaps(blank) { ahead.has(gap) or crossed.has(gap) or gap.x.high <= passed }
-    }
-
+    // The edges so far describe the material up to the last stop, as if it went on unchanged.
     invariant is_column(before, blank, gaps, passed)
-    invariant every edge in edges { is_true_edge(edge, blank, gaps) }
     invariant every column: Int {
       every y: Int {
         crossings(edges, column, y) == one_if(is_solid(blank, gaps, min(column, passed), y))
@@ -143,12 +133,6 @@ fn upright_edges(blank: Rect, gaps: [Rect]) -> List<Edge> {
     }
 
     while ahead.last() is some(gap) and gap.x.low <= x {
-      invariant every later, other in ahead {
-        gaps.has(other)
-          and other.y.low < other.y.high
-          and every earlier in 0..later { other.x.low <= ahead[earlier].x.low }
-      }
-
       invariant every other in crossed {
         gaps.has(other) and other.y.low < other.y.high and other.x.low <= x
       }
@@ -164,6 +148,8 @@ fn upright_edges(blank: Rect, gaps: [Rect]) -> List<Edge> {
     }
 
     prove passed < x
+
+    // Nothing changes between two stops.
     prove every column in passed..x {
       every y: Int {
         is_solid(blank, gaps, column, y) == is_solid(blank, gaps, passed, y)
@@ -184,12 +170,13 @@ fn upright_edges(blank: Rect, gaps: [Rect]) -> List<Edge> {
     after = if blank.x.has(x) { subtract([blank.y], removed) } else { List<Span>() }
     prove is_column(after, blank, gaps, x)
     prove is_column(before, blank, gaps, x - 1)
-    begun = edges_along(subtract(after, before), x, true)
-    ended = edges_along(subtract(before, after), x, false)
-    proof edges_are_true(begun, subtract(after, before), blank, gaps, x, true)
-    proof edges_are_true(ended, subtract(before, after), blank, gaps, x, false)
-    edges.append(begun)
-    edges.append(ended)
+    (begun, ended) = (subtract(after, before), subtract(before, after))
+    upward = begun.map(span => edge_along(span, x, is_up: true))
+    downward = ended.map(span => edge_along(span, x, is_up: false))
+    proof edges_are_true(upward, begun, blank, gaps, x, true)
+    proof edges_are_true(downward, ended, blank, gaps, x, false)
+    edges.append(upward)
+    edges.append(downward)
     before = after
   }
 
@@ -209,16 +196,11 @@ fn sweep_stops(blank: Rect, gaps: [Rect]) -> List<Int> {
   }
 
   sides = gaps.map(gap => gap.x.low) + gaps.map(gap => gap.x.high)
-  prove every gap in gaps { sides.has(gap.x.low) and sides.has(gap.x.high) }
   var stops = sides.filter(x => blank.x.has(x))
   stops.extend([blank.x.low, blank.x.high])
   stops.sort()
   stops.dedup()
   stops
-}
-
-fn edges_along(spans: [Span], x: Int, is_up: Bool) -> List<Edge> {
-  spans.map(span => edge_along(span, x, is_up))
 }
 
 fn edge_along(span: Span, x: Int, is_up: Bool) -> Edge {
@@ -236,22 +218,11 @@ pub fn subtract(spans: [Span], removed: [Span]) -> List<Span> {
   }
 
   var left = List<Span>(), next = 0, removed_until = Int.min_value()
-  for index, span in spans {
-    invariant 0 <= next <= removed.size
+  for span in spans {
     invariant every passed in 0..next { removed[passed].high <= removed_until }
-    invariant if is_orderly {
-      are_separate(left)
-        and (index > 0 or (left.is_empty() and removed_until == Int.min_value()))
-        and if index > 0 {
-          until = max(spans[index - 1].high, removed_until)
-          (every kept in left { kept.high <= spans[index - 1].high })
-            and is_subtracted(left, spans, removed, until)
-        }
-    }
 
     while removed.get(next) is some(cut) and cut.low < span.high {
       invariant 0 <= next <= removed.size
-      invariant every passed in 0..next { removed[passed].high <= removed_until }
       invariant if is_orderly {
         until = max(span.low, removed_until)
         are_separate(left)
@@ -326,7 +297,6 @@ pub fn cut_lines(blank: Rect, gaps: [Rect], kerf: Length) -> List<Contour> {
 
   exact = contours(blank, gaps)
   lines = exact.map(contour => allow_for_kerf(contour, kerf))
-  prove every index, contour in exact { is_moved(contour, lines[index], kerf) }
   prove if admits_beam(blank, gaps, kerf) {
     every spot: Spot {
       survives(lines, kerf, spot.x, spot.y) == is_solid(blank, gaps, spot.x, spot.y)

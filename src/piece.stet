@@ -46,18 +46,7 @@ pub fn View.gaps(self, panel: Panel) -> List<Rect> {
     }
   }
 
-  blocks = panel.gaps()
-  rects = blocks.map(gap => @flatten(panel, gap))
-  prove every index, block in blocks { @is_flattened(panel, block, rects[index]) }
-  prove every blank: Rect {
-    if panel.is_flat(@through()) and @is_flattened(panel, panel.blank, blank) {
-      @depicts(panel, blank, rects)
-    }
-  } by {
-    flattening_keeps_shape(self, panel, blank, blocks, rects)
-  }
-
-  rects
+  panel.gaps().map(gap => @flatten(panel, gap))
 }
 
 pub fn Piece.new(

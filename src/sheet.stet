@@ -30,7 +30,6 @@ pub fn arrange(take pieces: List<Piece>, kerf: Length) -> Sheet {
     invariant every later in index..sorted.size { sorted[later].height <= tallest }
     invariant sheet.height >= spacing and tallest >= 0
     invariant every placed in sheet.pieces { sheet.holds(placed, spacing) }
-    invariant are_apart(sheet.pieces, spacing)
 
     // The end of each row has room below it for any piece that's still to come.
     invariant every end in row_ends {

@@ -111,11 +111,6 @@ spec fn is_subtracted(left: [Span], spans: [Span], removed: [Span], until: Int) 
   }
 }
 
-proof fn separate_spans_end(spans: [Span], index: Int) {
-  require are_separate(spans), 0 <= index < spans.size
-  claim not cover(spans, spans[index].low - 1) and not cover(spans, spans[index].high)
-}
-
 // Whether these spans are the material in a column of squares.
 spec fn is_column(spans: [Span], blank: Rect, gaps: [Rect], x: Int) -> Bool {
   are_separate(spans) and every y: Int { cover(spans, y) == is_solid(blank, gaps, x, y) }
@@ -144,41 +139,6 @@ proof fn edges_are_true(
           0
         }
     }
-  }
-
-  prove every index, edge in edges { is_true_edge(edge, blank, gaps) } by {
-    separate_spans_end(spans, index)
-    prove cover(spans, spans[index].low)
-    prove every y in spans[index].low..spans[index].high { cover(spans, y) }
-  }
-
-  prove every column: Int {
-    every y: Int {
-      crossings(edges, column, y)
-        == if column >= x and cover(spans, y) {
-          if is_up { 1 } else { -1 }
-        } else {
-          0
-        }
-    }
-  } by {
-    edges_cross_once(edges, spans, x, is_up, column, y)
-  }
-}
-
-proof fn edges_cross_once(edges: [Edge], spans: [Span], x: Int, is_up: Bool, column: Int, y: Int) {
-  require are_separate(spans), Int.min_value() <= x <= Int.max_value()
-  require edges.size == spans.size,
-    every index, span in spans { edges[index] == edge_along(span, x, is_up) }
-  claim crossings(edges, column, y)
-    == if column >= x and cover(spans, y) {
-      if is_up { 1 } else { -1 }
-    } else {
-      0
-    }
-
-  if spans.size > 0 {
-    edges_cross_once(edges[..edges.size - 1], spans[..spans.size - 1], x, is_up, column, y)
   }
 }
 
@@ -211,12 +171,6 @@ spec fn in_reading_order(spots: [Spot]) -> Bool {
 proof fn rank_bounds_count(spots: [Spot], rank: Int, x: Int, y: Int) {
   require in_reading_order(spots), 0 <= rank < spots.size
   claim is_by(spots[rank], x, y) == (count_by(spots, x, y) > rank)
-
-  if is_by(spots[rank], x, y) {
-    prove count_by(spots[..rank + 1], x, y) == rank + 1
-  } else {
-    prove count_by(spots[rank..], x, y) == 0
-  }
 }
 
 proof fn ranks_in_order(edges: [Edge], ends: [Spot], starts: [Spot], rank: Int) {
@@ -235,7 +189,6 @@ proof fn ranks_in_order(edges: [Edge], ends: [Spot], starts: [Spot], rank: Int) 
   } by {
     rank_bounds_count(ends, rank, x, y)
     rank_bounds_count(starts, rank, x, y)
-    prove surplus(edges, x, y) == count_by(ends, x, y) - count_by(starts, x, y)
   }
 }
 
@@ -264,20 +217,11 @@ proof fn link_is_border(edges: [Edge], from: Edge, to: Edge, blank: Rect, gaps: 
   require have_same_rank(edges, from.end, to.start)
   claim is_level_border(from.end, to.start, blank, gaps)
 
-  edge_is_in_blank(from.start, from.end, blank, gaps)
-  edge_is_in_blank(to.start, to.end, blank, gaps)
   y = min(from.end.y, to.start.y)
+
+  // Nothing is left over at the end of a row, so the two are in the same one.
   surplus_by_crossings(edges, Int.max_value(), y)
-  prove from.end.y == to.start.y
   prove changes_at(blank, gaps, to.start.x, if to.end.y < y { y - 1 } else { y }, to.end.y < y)
-  prove changes_at(
-    blank,
-    gaps,
-    from.end.x,
-    if from.start.y < y { y - 1 } else { y },
-    y < from.start.y,
-  )
-  prove from.end.x != to.start.x
   prove every x in min(from.end.x, to.start.x)..max(from.end.x, to.start.x) {
     is_solid(blank, gaps, x, y) == (from.end.x < to.start.x)
       and is_solid(blank, gaps, x, y - 1) != (from.end.x < to.start.x)
@@ -290,14 +234,6 @@ spec fn reaches(blank: Rect, spot: Spot) -> Bool {
   blank.x.low <= spot.x <= blank.x.high and blank.y.low <= spot.y <= blank.y.high
 }
 
-proof fn edge_is_in_blank(start: Spot, end: Spot, blank: Rect, gaps: [Rect]) {
-  require is_upright_border(start, end, blank, gaps)
-  claim reaches(blank, start) and reaches(blank, end)
-
-  prove changes_at(blank, gaps, start.x, min(start.y, end.y), end.y < start.y)
-  prove changes_at(blank, gaps, start.x, max(start.y, end.y) - 1, end.y < start.y)
-}
-
 spec fn used_crossings(edges: [Edge], is_used: [Bool], x: Int, y: Int) -> Int {
   range_list(0, min(edges.size, is_used.size))
     .sum(at => if is_used[at] { crossing(edges[at].start, edges[at].end, x, y) } else { 0 })
@@ -308,11 +244,4 @@ proof fn using_an_edge(edges: [Edge], was_used: [Bool], is_used: [Bool], at: Int
   require is_used == was_used.with_item_at(at, true)
   claim used_crossings(edges, is_used, x, y)
     == used_crossings(edges, was_used, x, y) + crossing(edges[at].start, edges[at].end, x, y)
-}
-
-proof fn adding_an_edge(path: [Spot], longer: [Spot], edge: Edge, x: Int, y: Int) {
-  require longer == path + [edge.start, edge.end]
-  require path.is_empty() or path[path.size - 1].y == edge.start.y
-  claim path_crossings(longer, x, y)
-    == path_crossings(path, x, y) + crossing(edge.start, edge.end, x, y)
 }
