@@ -15,11 +15,14 @@ SPEC.md is a short brief. These are the answers that the program gives until the
 5. After the laser has burned away its sliver, each panel is the size that it was meant to be.
 6. Each panel comes off the laser in one piece, clear of the others, with its letters on it.
 7. A box that can't be made is refused with a reason, before any material is wasted.
+8. The box can be put together in README.md's order, and a lift-off or sliding lid comes off again.
 
 ## Other rules
-- Fingers are counted on both panels together, between the corners. An edge gets the odd count that's nearest to its length over the wanted width, at least three, and no more than the thickness allows. So the width, depth, height and dividers' height each have to be at least three thicknesses.
+- Fingers are counted on both panels together, between the corners. An edge gets the odd count that's nearest to its length over the wanted width, at least three, and no more than the thickness allows. A tie goes to the larger count. So the width, depth, height and dividers' height each have to be at least three thicknesses.
 - The kerf has to be less than the thickness. Neither has a default, since a wrong guess would waste a sheet.
 - No compartment may be narrower than the sheet is thick. Sizes without an `auto` have to add up to the inside exactly, with the dividers.
+- Compartments that are `auto` are equal to within a micrometre.
+- `--divider-height` has to suit the box even if there are no dividers.
 - A single number after `--columns` or `--rows` is a count, and never a size.
 - Dividers have tabs in the walls, and none in the floor. Those between columns are slotted from above, and those between rows from below.
 - A lift-off lid is a cover with a plug under it. The walls are a thickness taller, to hold the plug above the inside height.
