@@ -79,6 +79,15 @@ test "compartments that don't fit are refused" with scenarios {
   })
 }
 
+test "the dividers' height makes no difference to a box without any" with scenarios {
+  with_tool(() => {
+    plain = run_command("30x20x9 -t 3 -k 0")
+    for options in ["--divider-height 5", "--divider-height 50", "--divider-height 0 -c 1 -r 1"] {
+      expect run_command("30x20x9 -t 3 -k 0 {options}") == plain
+    }
+  })
+}
+
 test "a wrong command line is refused" with scenarios {
   (arguments, complaint) = each(
     ("30x20 -t 3 -k 0", "three lengths"),
