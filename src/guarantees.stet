@@ -107,12 +107,12 @@ pub proof fn dividers_are_whole(box: Box, point: Point) {
   }
 }
 
-// Every edge has room for three fingers, and the dividers fit inside.
+// The inside is at least three thicknesses each way, and any dividers fit in it.
 spec fn is_possible(request: Request) -> Bool {
   Request { width, depth, height, thickness, .. } = request
-  divider_height = request.divider_height else height
-  3 * thickness <= min(width, depth)
-    and 3 * thickness <= divider_height <= height
+  divider_count = request.columns.size - 1 + request.rows.size - 1
+  3 * thickness <= min(min(width, depth), height)
+    and (divider_count == 0 or 3 * thickness <= (request.divider_height else height) <= height)
     and compartments.fits(request.columns, width, thickness)
     and compartments.fits(request.rows, depth, thickness)
 }
