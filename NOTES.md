@@ -22,7 +22,7 @@ SPEC.md is a short brief. These are the answers that the program gives until the
 - The kerf has to be less than the thickness. Neither has a default, since a wrong guess would waste a sheet.
 - No compartment may be narrower than the sheet is thick. Sizes without an `auto` have to add up to the inside exactly, with the dividers.
 - Compartments that are `auto` are equal to within a micrometre.
-- `--divider-height` has to suit the box even if there are no dividers.
+- `--divider-height` is ignored if there are no dividers.
 - A single number after `--columns` or `--rows` is a count, and never a size.
 - Dividers have tabs in the walls, and none in the floor. Those between columns are slotted from above, and those between rows from below.
 - A lift-off lid is a cover with a plug under it. The walls are a thickness taller, to hold the plug above the inside height.

@@ -79,7 +79,10 @@ pub type Box {
   claim follow(@row_dividers, @request.rows, @request.depth, @request.thickness)
   claim share_equally(@column_dividers, @request.columns, @request.width, @request.thickness)
   claim share_equally(@row_dividers, @request.rows, @request.depth, @request.thickness)
-  claim @divider_height == (@request.divider_height else @request.height)
+  claim if @request.has_dividers() {
+    @divider_height == (@request.divider_height else @request.height)
+  }
+
   claim @divider_height <= @request.height
   claim @up_dividers.suit(@divider_height, @request.thickness)
   claim @along_width.suit(@request.width, @request.thickness)
@@ -97,7 +100,7 @@ pub fn Box.new(request: Request) -> Box {
   claim if succeeds { result.request == request }
 
   Request { width, depth, height, thickness, .. } = request
-  divider_height = request.divider_height else height
+  divider_height = if request.has_dividers() { request.divider_height else height } else { height }
   if divider_height > height { fail Refusal.dividers_too_tall }
 
   Box {
@@ -116,6 +119,8 @@ pub fn Box.new(request: Request) -> Box {
     },
   }
 }
+
+fn Request.has_dividers(self) -> Bool { @columns.size > 1 or @rows.size > 1 }
 
 fn fingers_for(request: Request, dimension: Dimension, edge: EdgeLength) -> Fingers {
   fingers.choose(edge, request.thickness, request.finger_width)

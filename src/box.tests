@@ -52,8 +52,10 @@ test "a divider's tab fills a hole in the wall" {
 }
 
 test "dividers that don't fit are refused" {
-  expect Box(Request { ..divided, divider_height: 9001 }) fails :dividers_too_tall
-  expect Box(Request { ..divided, divider_height: 8999 }) fails :too_short(:divider_height, 9000)
+  request =
+    each(divided, Request { ..divided, rows: [none] }, Request { ..divided, columns: [none] })
+  expect Box(Request { ..request, divider_height: 9001 }) fails :dividers_too_tall
+  expect Box(Request { ..request, divider_height: 8999 }) fails :too_short(:divider_height, 9000)
   expect Box(Request { ..divided, depth: 10_000 }) fails :rows(:needs(11_000))
 }
 
