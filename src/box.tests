@@ -73,6 +73,14 @@ test "a lift-off lid's plug sits above the inside height" {
   expect owners(box, 15, 10, 12) == [:cover]
 }
 
+test "under a lift-off lid, the fingers share the whole height of the walls" {
+  // The walls rise 42 mm from the floor, which is nearer to five fingers than to three.
+  box = Box(Request { ..tray, height: 39_000, lid: :lift })
+  (y, end) = each((-1, Part.front), (20, Part.back))
+  expect owners(box, -1, y, each(8, 17, 25, 34, 41)) == [end]
+  expect owners(box, -1, y, each(9, 16, 26, 33)) == [:left]
+}
+
 test "a sliding lid runs over the front, and under a rail in each side" {
   box = Box(Request { ..tray, lid: :slide })
   expect owners(box, -1, -1, 8) == [:front]
