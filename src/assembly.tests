@@ -263,9 +263,12 @@ test "each edge has the nearest odd number of fingers, none narrower than the sh
     for x in [-1, w + 1] { edges.push(([x, 0, z], 1, d)) }
   }
 
-  for x in [-1, w + 1] {
-    edges.push(([x, -1, 0], 2, h))
-    edges.push(([x, d + 1, 0], 2, if order.lid == :slide { order.rim() } else { h }))
+  // An upright edge goes on for as long as both walls do, unless a closed top makes a corner.
+  for (y, end) in [(-1, "front"), (d + 1, "back")] {
+    for (x, side) in [(-1, "left"), (w + 1, "right")] {
+      top = min(assembly.extent(end).high[2], assembly.extent(side).high[2])
+      edges.push(([x, y, 0], 2, if order.lid == :closed { h } else { top }))
+    }
   }
 
   for x in order.dividers(0) {

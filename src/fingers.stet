@@ -29,10 +29,13 @@ pub fn choose(edge: EdgeLength, thickness: Thickness, wanted_width: EdgeLength) 
 // Where two dividers cross, each keeps one half and has a slot in the other.
 pub fn halves(height: EdgeLength) -> Fingers { Fingers { start: 0, width: height / 2, count: 2 } }
 
-// The rule for an edge that runs from 0: an odd number of whole fingers, none of them narrower than
-// the material is thick.
+// The rule for an edge that runs from 0: an odd number of whole fingers, which share it equally,
+// none of them narrower than the material is thick.
 pub spec fn Fingers.suit(self, edge: Int, thickness: Int) -> Bool {
-  @count % 2 == 1 and @count >= 3 and @width >= thickness and @start + @count * @width <= edge
+  @count % 2 == 1
+    and @count >= 3
+    and @width >= thickness
+    and @start + @count * @width <= edge < @count * @width + @count
 }
 
 // Of the odd counts that the thickness allows, none is nearer to the edge's length over the wanted

@@ -71,15 +71,19 @@ pub proof fn fingers_are_sound(box: Box, part: Part, mate: Part, index: Int) {
   }
 }
 
-// Each of those odd counts is the nearest to what the wanted finger width asks for.
-pub proof fn fingers_are_as_wanted(box: Box, part: Part, mate: Part) {
+// Each of those odd counts is the nearest to what the wanted finger width asks for, over the whole
+// edge. The fingers share it equally, but for what's left when it's divided into whole micrometres.
+pub proof fn fingers_are_as_wanted(box: Box, part: Part, mate: Part, index: Int) {
   require not (is_divider(part) and is_divider(mate))
   claim if box.joint(part, mate) is some(Joint { seam, .. }) {
-    Request { width, depth, height, thickness, finger_width, lid, .. } = box.request
-    top = if lid == :slide { box.outside().z.high } else { Int(height) }
-    jointed = Block { x: Span(0, width), y: Span(0, depth), z: Span(0, top) }
-    edge = seam.strip.shared_with(jointed).on(seam.along)
-    fingers.is_nearest(seam.fingers.count, edge.high - edge.low, thickness, finger_width)
+    Request { thickness, finger_width, .. } = box.request
+    fingers.is_nearest(seam.fingers.count, edge_length(box, seam), thickness, finger_width)
+  }
+
+  claim if box.joint(part, mate) is some(Joint { seam, .. }) and 0 <= index < seam.fingers.count {
+    finger = seam.finger(index).shared_with(between_corners(box)).on(seam.along)
+    share = edge_length(box, seam) / seam.fingers.count
+    share <= finger.high - finger.low < share + seam.fingers.count
   }
 }
 
@@ -123,6 +127,11 @@ spec fn between_corners(box: Box) -> Block {
   Request { width, depth, height, lid, .. } = box.request
   top = if lid == :closed { Int(height) } else { box.outside().z.high }
   Block { x: Span(0, width), y: Span(0, depth), z: Span(0, top) }
+}
+
+spec fn edge_length(box: Box, seam: Seam) -> Int {
+  edge = seam.strip.shared_with(between_corners(box)).on(seam.along)
+  edge.high - edge.low
 }
 
 spec fn is_inside(request: Request, point: Point) -> Bool {
