@@ -83,16 +83,16 @@ pub type Box {
     @divider_height == (@request.divider_height else @request.height)
   }
 
-  claim @divider_height <= @request.height
+  claim 3 * @request.thickness <= @divider_height <= @request.height
   claim @up_dividers.suit(@divider_height, @request.thickness)
   claim @along_width.suit(@request.width, @request.thickness)
   claim @along_depth.suit(@request.depth, @request.thickness)
-  claim @up_front.suit(@request.height, @request.thickness)
+  claim @up_front.suit(@request.front_edge(), @request.thickness)
   claim @up_back.suit(@request.back_edge(), @request.thickness)
   claim @request.favours(@up_dividers, @divider_height)
   claim @request.favours(@along_width, @request.width)
   claim @request.favours(@along_depth, @request.depth)
-  claim @request.favours(@up_front, @request.height)
+  claim @request.favours(@up_front, @request.front_edge())
   claim @request.favours(@up_back, @request.back_edge())
 
 pub fn Box.new(request: Request) -> Box {
@@ -102,15 +102,19 @@ pub fn Box.new(request: Request) -> Box {
   Request { width, depth, height, thickness, .. } = request
   divider_height = if request.has_dividers() { request.divider_height else height } else { height }
   if divider_height > height { fail Refusal.dividers_too_tall }
+  check_length(:width, width, thickness)
+  check_length(:depth, depth, thickness)
+  check_length(:height, height, thickness)
+  check_length(:divider_height, divider_height, thickness)
 
   Box {
     request,
     divider_height,
-    along_width: fingers_for(request, :width, width),
-    along_depth: fingers_for(request, :depth, depth),
-    up_front: fingers_for(request, :height, height),
-    up_back: fingers_for(request, :height, request.back_edge()),
-    up_dividers: fingers_for(request, :divider_height, divider_height),
+    along_width: fingers_for(request, width),
+    along_depth: fingers_for(request, depth),
+    up_front: fingers_for(request, request.front_edge()),
+    up_back: fingers_for(request, request.back_edge()),
+    up_dividers: fingers_for(request, divider_height),
     column_dividers: compartments.place_dividers(request.columns, width, thickness) catch misfit {
       fail Refusal.columns(misfit)
     },
@@ -122,9 +126,15 @@ pub fn Box.new(request: Request) -> Box {
 
 fn Request.has_dividers(self) -> Bool { @columns.size > 1 or @rows.size > 1 }
 
-fn fingers_for(request: Request, dimension: Dimension, edge: EdgeLength) -> Fingers {
+fn check_length(dimension: Dimension, size: Length, thickness: Thickness) {
+  if size < 3 * thickness { fail Refusal.too_short(dimension, 3 * thickness) }
+}
+
+fn fingers_for(request: Request, edge: EdgeLength) -> Fingers {
+  proved require edge >= 3 * request.thickness
+
   fingers.choose(edge, request.thickness, request.finger_width)
-    else fail Refusal.too_short(dimension, 3 * request.thickness)
+    else panic("the edge has room for three fingers")
 }
 
 spec fn Request.favours(self, division: Fingers, edge: Int) -> Bool {
@@ -170,9 +180,15 @@ fn Request.wall_top(self) -> EdgeLength {
   }
 }
 
-// How far the fingers go up the back corners. They hold a sliding lid's rails too.
+// How far the fingers go up the front corners. A closed top ends them, and so does a sliding lid,
+// which runs over the front.
+fn Request.front_edge(self) -> EdgeLength {
+  if @lid is :closed | :slide { @height } else { @wall_top() }
+}
+
+// The same at the back, where they hold a sliding lid's rails too.
 fn Request.back_edge(self) -> EdgeLength {
-  if @lid == :slide { @wall_top() } else { @height }
+  if @lid == :closed { @height } else { @wall_top() }
 }
 
 fn Request.slot(self) -> Span { Span(@height, @height + @thickness + @play()) }

@@ -33,7 +33,7 @@ test "the front and the back own the corners" {
 test "an edge that's too short for three fingers is refused" {
   expect Box(Request { ..tray, width: 8999 }) fails :too_short(:width, 9000)
   expect Box(Request { ..tray, depth: 0 }) fails :too_short(:depth, 9000)
-  expect Box(Request { ..tray, height: 8999 }) fails :too_short(:height, 9000)
+  expect Box(Request { ..tray, height: 8999, lid: each(Lid.all) }) fails :too_short(:height, 9000)
 }
 
 const divided = Request { ..tray, columns: [10_000, none], rows: [5000, none] }

@@ -72,8 +72,8 @@ pub proof fn lift_off_lid_closes(box: Box, point: Point) {
 
   if 0 <= rise < thickness and not (0 <= point.x < width and 0 <= point.y < depth) {
     // Above the inside height, the corners go with the last fingers, which the ends keep.
-    prove box.up_front.index_at(point.z) == box.up_front.count - 1
-    prove box.up_back.index_at(point.z) == box.up_back.count - 1
+    first_and_last(box.up_front, point.z, box.request.front_edge(), thickness)
+    first_and_last(box.up_back, point.z, box.request.back_edge(), thickness)
   }
 }
 

@@ -85,6 +85,13 @@ pub proof fn fingers_are_as_wanted(box: Box, part: Part, mate: Part, index: Int)
     share = edge_length(box, seam) / seam.fingers.count
     share <= finger.high - finger.low < share + seam.fingers.count
   }
+
+  if box.joint(part, mate) is some(Joint { seam, .. }) and 0 <= index < seam.fingers.count {
+    edge = edge_length(box, seam)
+    prove seam.fingers.suit(edge, box.request.thickness)
+    prove edge / seam.fingers.count == seam.fingers.width
+    prove (index + 1) * seam.fingers.width <= seam.fingers.count * seam.fingers.width
+  }
 }
 
 // Nothing but the dividers reaches into the space that was asked for.

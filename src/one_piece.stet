@@ -72,11 +72,11 @@ spec fn inland(box: Box, part: Part, point: Point) -> Point {
   Point { ..point, x: within(point.x, width), y: within(point.y, depth) }
 }
 
-// From an upright panel's finger or corner into its body. A sliding lid's walls have no fingers on
-// top.
+// From an upright panel's finger or corner into its body. Only a closed box's walls have fingers
+// on top.
 spec fn off_the_fingers(box: Box, part: Part, point: Point) -> Point {
   Request { width, depth, height, lid, .. } = box.request
-  z = if lid == :slide { max(point.z, 0) } else { within(point.z, height) }
+  z = if lid == :closed { within(point.z, height) } else { max(point.z, 0) }
   if runs_across(part) { return Point { ..point, x: within(point.x, width), z } }
   Point { ..point, y: within(point.y, depth), z }
 }
@@ -135,6 +135,18 @@ proof fn leaves_the_fingers(box: Box, part: Part, start: Point) {
   require box.includes(part), not is_level(part), box.keeps(part, start)
   claim is_solid_between(box, part, start, off_the_fingers(box, part, start))
   claim is_in_body(box, part, off_the_fingers(box, part, start))
+
+  // The way out of a corner stays within the end fingers of the seams that meet there.
+  end = off_the_fingers(box, part, start)
+  prove every point: Point {
+    every mate: Part {
+      if is_between(point, start, end) and box.includes(mate) { not box.yields(part, mate, point) }
+    }
+  } by {
+    prove not box.yields(part, mate, start)
+    end_fingers(box, part, mate, start)
+    end_fingers(box, part, mate, point)
+  }
 }
 
 proof fn steps_aside(box: Box, part: Part, start: Point) {
