@@ -5,7 +5,7 @@ set -eu
 expect_cuts() {
   expected=$1
   shift
-  "$PROGRAM" "$@" -o box.svg 2> err || { cat err; exit 1; }
+  timeout 60 "$PROGRAM" "$@" -o box.svg 2> err || { echo "$*: exit code $?"; cat err; exit 1; }
   cuts=$(grep -c 'stroke="#ff0000"' box.svg)
   [ "$cuts" = "$expected" ] || { echo "$*: expected $expected cuts, but got $cuts"; exit 1; }
 }
@@ -15,3 +15,6 @@ expect_cuts 8 10000x10000x10000 -t 0.1 -k 0.05 --finger 0 --lid closed
 
 # Ten thousand compartments. Five panels, 198 dividers with two tabs at each end, and the test joint.
 expect_cuts 997 1000x1000x50 -t 3 -k 0.15 -c 100 -r 100
+
+# Letters among 499 holes for each end of 499 dividers. Five panels and the test joint too.
+expect_cuts 498508 1000x100x100 -t 0.1 -k 0.05 --finger 0 -c 500
