@@ -1,0 +1,29 @@
+#!/bin/bash
+# However crowded a box's panels are, it takes about as long to draw, byte for byte, as a plain one.
+# This compares processor time, so it doesn't depend on how fast or how busy the machine is.
+set -euo pipefail
+
+# Prints the microseconds that a box takes for each kilobyte of its drawing.
+pace() {
+  TIMEFORMAT='%3U %3S'
+  { time "$PROGRAM" "$@" -t 0.1 -k 0.05 > box.svg 2> err; } 2> took || { cat err >&2; exit 1; }
+  read -r user system < <(tr -d '.,' < took)
+  echo $(((10#$user + 10#$system) * 1000000 / $(wc -c < box.svg)))
+}
+
+plain=$(pace 3000x3000x3000 --finger 0 --lid closed)
+failed=0
+
+expect_plain_pace() {
+  crowded=$(pace "$@")
+  if ((crowded > 5 * plain)); then
+    echo "$*: took $crowded us for each KB, where a plain box takes $plain"
+    failed=1
+  fi
+}
+
+expect_plain_pace 10x10x2000 --finger 0 -c 2 -r 2  # Many holes for each divider.
+expect_plain_pace 1000x100x100 --finger 0 -c 100   # Holes all over the front and the back.
+expect_plain_pace 100x1000x100 --finger 0 -r 100   # And all over the sides.
+expect_plain_pace 60x60x1 -c 300 -r 300            # Slots and letters all along each divider.
+exit $failed
