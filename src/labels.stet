@@ -1,6 +1,7 @@
 // Finds room on a panel for what's engraved on it.
 import ./lettering { Stroke }
 import ./outline { Rect, Spot }
+import ./region { Region }
 import ./space { Span }
 
 // Some text, and the spots where it would make sense, best first. A panel's own letter is framed,
@@ -20,9 +21,14 @@ const padding = 2
 // they shrink together until they do.
 pub fn place(wishes: [Wish], field: Rect, gaps: [Rect]) -> List<Label> {
   claim grant(result, wishes)
-  claim are_clear(result, field, gaps)
+  claim are_clear(result, field)
+  claim every label in result {
+    every spot: Spot {
+      if label.area.has(spot) { not gaps.any(gap => gap.has(spot)) }
+    }
+  }
 
-  obstacles = gaps.filter(gap => gap.overlaps(field))
+  obstacles = Region(gaps.filter(gap => gap.overlaps(field)))
   var step = largest_step
   while step > 0 {
     if place_at_size(wishes, field, obstacles, step) is some(labels) { return labels }
@@ -32,14 +38,18 @@ pub fn place(wishes: [Wish], field: Rect, gaps: [Rect]) -> List<Label> {
   panic("the smallest letters are far narrower than the narrowest finger or compartment")
 }
 
-fn place_at_size(wishes: [Wish], field: Rect, obstacles: [Rect], step: Int) -> List<Label>? {
+fn place_at_size(wishes: [Wish], field: Rect, obstacles: Region, step: Int) -> List<Label>? {
   require step > 0
   claim if result is some(labels) {
-    grant(labels, wishes) and are_clear(labels, field, obstacles)
+    grant(labels, wishes) and are_clear(labels, field) and avoid(labels, obstacles)
   }
 
-  var labels = List<Label>()
+  var labels = List<Label>(), lettered = Region()
   for Wish { text, is_framed, spots } in wishes {
+    invariant every spot: Spot {
+      lettered.has(spot) == labels.any(label => label.area.has(spot))
+    }
+
     own_step = if is_framed { step * 3 / 2 } else { step }
     width = (lettering.width(text) + 2 * padding) * own_step
     height = (lettering.height + 2 * padding) * own_step
@@ -51,10 +61,10 @@ fn place_at_size(wishes: [Wish], field: Rect, obstacles: [Rect], step: Int) -> L
     })
 
     area = try areas.first_where(candidate => {
-      not obstacles.any(gap => gap.overlaps(candidate))
-        and not labels.any(label => label.area.overlaps(candidate))
+      not obstacles.overlaps(candidate) and not lettered.overlaps(candidate)
     })
 
+    lettered.add(area)
     labels.push(Label { text, is_framed, area, step: own_step })
   }
 
@@ -72,16 +82,20 @@ spec fn grant(labels: [Label], wishes: [Wish]) -> Bool {
   }
 }
 
-// Every spot of a label is in the field, and not in a gap or in another label.
-pub spec fn are_clear(labels: [Label], field: Rect, gaps: [Rect]) -> Bool {
+// Every spot of a label is in the field, and not in another label.
+spec fn are_clear(labels: [Label], field: Rect) -> Bool {
   every index, label in labels {
     every spot: Spot {
       if label.area.has(spot) {
-        field.has(spot)
-          and not gaps.any(gap => gap.has(spot))
-          and every earlier in 0..index { not labels[earlier].area.has(spot) }
+        field.has(spot) and every earlier in 0..index { not labels[earlier].area.has(spot) }
       }
     }
+  }
+}
+
+spec fn avoid(labels: [Label], obstacles: Region) -> Bool {
+  every label in labels {
+    every spot: Spot { not (label.area.has(spot) and obstacles.has(spot)) }
   }
 }
 

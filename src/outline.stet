@@ -14,6 +14,10 @@ pub fn Rect.has(self, spot: Spot) -> Bool { @x.has(spot.x) and @y.has(spot.y) }
 
 pub fn Rect.overlaps(self, other: Rect) -> Bool { @x.overlaps(other.x) and @y.overlaps(other.y) }
 
+pub fn Rect.stretched_to(self, other: Rect) -> Rect {
+  Rect { x: @x.stretched_to(other.x), y: @y.stretched_to(other.y) }
+}
+
 // The corners of a closed cut, in order, with the material on the right of someone who follows it.
 pub type Contour = List<Spot>
 
