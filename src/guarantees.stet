@@ -59,6 +59,22 @@ pub proof fn corners_have_an_owner(box: Box, point: Point) {
   }
 }
 
+// Only a loose lid reaches beyond the walls, and they rise above the inside height only by what the
+// lid needs. So an open tray is as high as was asked for.
+pub proof fn nothing_sticks_out(box: Box, part: Part, point: Point) {
+  require box.parts().has(part), not is_loose(part), box.panel(part).has(point)
+
+  spec (width, depth, thickness) = (box.request.width, box.request.depth, box.request.thickness)
+  spec rim = box.request.height + match box.request.lid {
+    :open => 0
+    :closed | :lift => thickness
+    :slide => 4 * thickness + thickness / 10
+  }
+
+  claim -thickness <= point.x < width + thickness and -thickness <= point.y < depth + thickness
+  claim -thickness <= point.z < rim
+}
+
 // Every seam has an odd number of fingers, apart from the two halves where dividers cross. None is
 // narrower than the sheet is thick, even without the corner that an end finger may take.
 pub proof fn fingers_are_sound(box: Box, part: Part, mate: Part, index: Int) {
