@@ -75,6 +75,21 @@ pub proof fn nothing_sticks_out(box: Box, part: Part, point: Point) {
   claim -thickness <= point.z < rim
 }
 
+// Panels that meet are never just butted together. They have a seam, and take turns to fill its
+// fingers, of which there are at least three unless both are dividers.
+pub proof fn panels_interlock(box: Box, part: Part, mate: Part, index: Int, point: Point) {
+  require box.parts().has(part), box.parts().has(mate), meet(part, mate)
+  claim box.joint(part, mate) is some(Joint { seam, .. })
+    and seam.fingers.count >= if is_divider(part) and is_divider(mate) { 2 } else { 3 }
+
+  claim if box.joint(part, mate) is some(Joint { seam, is_leading })
+      and 0 <= index < seam.fingers.count
+      and seam.finger(index).has(point)
+      and between_corners(box).on(seam.along).has(point.on(seam.along)) {
+    box.panel(if (index % 2 == 0) == is_leading { part } else { mate }).has(point)
+  }
+}
+
 // Every seam has an odd number of fingers, apart from the two halves where dividers cross. None is
 // narrower than the sheet is thick, even without the corner that an end finger may take.
 pub proof fn fingers_are_sound(box: Box, part: Part, mate: Part, index: Int) {
@@ -145,6 +160,13 @@ spec fn is_possible(request: Request) -> Bool {
 }
 
 spec fn is_divider(part: Part) -> Bool { part is :column_divider(_) | :row_divider(_) }
+
+// Fixed panels meet if they're square to each other, but dividers only rest on the floor.
+spec fn meet(a: Part, b: Part) -> Bool {
+  through(a) != through(b)
+    and not (is_loose(a) or is_loose(b))
+    and not ((is_divider(a) and is_level(b)) or (is_level(a) and is_divider(b)))
+}
 
 spec fn between_corners(box: Box) -> Block {
   Request { width, depth, height, lid, .. } = box.request
