@@ -35,14 +35,16 @@ pub proof fn box_goes_together(box: Box, moving: Part, placed: Part, point: Poin
 }
 
 // A lift-off lid comes straight up, and a sliding one straight out at the front, without binding:
-// it may stray by a tenth of a thickness, to any side if it lifts, and upward if it slides.
+// it may stray by a tenth of a thickness, to any side if it lifts, and up or sideways if it slides.
 pub proof fn lids_come_off(box: Box, lid: Part, fixed: Part, point: Point, passed: Point) {
   require box.parts().has(lid), box.parts().has(fixed), is_loose(lid), not is_loose(fixed)
 
   spec play = box.request.thickness / 10
 
   require if lid == :slider {
-    passed.y <= point.y and passed.x == point.x and point.z <= passed.z <= point.z + play
+    passed.y <= point.y
+      and (passed.x - point.x).abs() <= play
+      and point.z <= passed.z <= point.z + play
   } else {
     passed.z >= point.z
       and (passed.x - point.x).abs() <= play
@@ -97,6 +99,26 @@ pub proof fn sliding_lid_closes(box: Box, point: Point) {
       and -thickness <= point.y < depth
       and 0 <= rise - thickness - play < 3 * thickness {
     box.panel(if point.x < 0 { :left } else { :right }).has(point)
+  }
+}
+
+// A sliding lid fills its slots from end to end, so there's no opening beside it. The back of the
+// box is solid right up to the top of the rails.
+pub proof fn sliding_lid_is_walled_in(box: Box, point: Point) {
+  require box.request.lid == :slide
+
+  spec (width, depth, thickness) = (box.request.width, box.request.depth, box.request.thickness)
+  spec rise = point.z - box.request.height
+  spec side = if point.x < 0 { Part.left } else { Part.right }
+
+  require -thickness <= point.x < width + thickness, -thickness <= point.y < depth + thickness
+
+  claim if not (0 <= point.x < width) and point.y < depth and 0 <= rise < thickness {
+    box.panel(:slider).has(point) or box.panel(side).has(point)
+  }
+
+  claim if point.y >= depth and 0 <= rise < 4 * thickness + thickness / 10 {
+    box.panel(:back).has(point) or box.panel(side).has(point)
   }
 }
 
