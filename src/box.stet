@@ -154,6 +154,9 @@ spec fn Box.includes(self, part: Part) -> Bool {
 
 pub fn Box.parts(self) -> List<Part> {
   claim every part: Part { result.has(part) == @includes(part) }
+  claim every later, part in result {
+    every earlier in 0..later { result[earlier] != part }
+  }
 
   var parts: List<Part> = [:floor, :front, :back, :left, :right]
   match @request.lid {
