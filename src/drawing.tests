@@ -33,6 +33,14 @@ test "holes and slots have the letter of the divider that goes there" {
   expect reading(divided, :row_divider(20_000)) == "D F [H] G E"
 }
 
+test "a wall's letter stays between the edge and the holes of a divider that's near it" {
+  box = Box(Request { ..tray, thickness: 1000, columns: [2000, none] })
+  left_wall = letters(box, :back).first_where(label => label.text == "D") else panic("there's no D")
+
+  // The back's drawing begins at the outside of the left wall.
+  expect left_wall.area.x.high <= 1000 + 2000
+}
+
 test "letters find room among a thousand of the narrowest compartments" {
   box = Box(Request {
     width: 199_900,
