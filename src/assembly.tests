@@ -1,4 +1,5 @@
 // Runs the command, builds the box from its SVG, and measures what was built.
+import arrays
 import server/scenarios { CommandResult, run_command }
 import ./engraving { Engraving }
 import ./main
@@ -375,6 +376,47 @@ test "each piece has its listed letter in a frame, and each mate's letter beside
     for word in plain {
       distance = assembly.locate(name, word.bounds).distance_to(assembly.extent(parts[word.text]))
       expect distance < 3 * word.step
+    }
+  }
+}
+
+// The same order with narrow compartments at the ends, and tall fingers that let the letters stay
+// large enough to reach across them.
+fn Order.cramped(self) -> Order {
+  Order {
+    ..self,
+    gauge: 100 + @gauge / 4,
+    sides: arrays.map(@sides, side => Side {
+      ..side,
+      first: side.first / 20,
+      third: side.third.map(extra => extra / 20),
+    }),
+    divider_height: 900,
+    finger: 900,
+  }
+}
+
+test "only a divider's own letter is in line with its holes or its slot" (generated: Order)
+    with scenarios {
+  set_time_limit(120s)
+  order = each(generated, generated.cramped())
+  result = run(order.command())
+  assembly = order.build_from(workshop.read_drawing(result.stdout))
+  parts = listed_parts(result.stderr)
+  for name in parts.values() {
+    engraving = Engraving.read(assembly.engraving(name))
+    for word in engraving.words.filter(word => not engraving.is_framed(word)) {
+      place = assembly.locate(name, word.bounds)
+      for letter, other in parts {
+        divider = assembly.extent(other)
+        is_crossing = other != name
+          and other.contains("divider")
+          and divider.distance_to(assembly.extent(name)) < 0
+        if not is_crossing { continue }
+        axis = if other.starts_with("column") { 0 } else { 1 }
+        is_in_line = place.low[axis] < divider.high[axis] and divider.low[axis] < place.high[axis]
+        expect is_in_line == (word.text == letter)
+      }
     }
   }
 }
