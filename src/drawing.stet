@@ -1,12 +1,12 @@
 // Draws every part of a box, with its assembly letters.
 import ./box { Box, Part, gaps_admit_the_beam, panels_are_flat }
-import ./labels { Label, Wish }
+import ./labels { Label, Site, Wish }
 import ./length { Length }
 import ./lettering
 import ./outline { Rect, Spot }
 import ./panel { Joint, Panel }
 import ./piece { Piece, View }
-import ./space { Point }
+import ./space { Point, Span }
 
 pub fn pieces(box: Box, kerf: Length) -> List<Piece> {
   proved require kerf < box.request.thickness
@@ -73,35 +73,42 @@ fn letters(box: Box, part: Part) -> List<Label> {
     joint = box.joint(part, mate) else continue
     wishes.push(Wish {
       text: lettering.letter(index),
-      spots: spots_beside(joint, panel, side, bays),
+      sites: sites_beside(joint, panel, side, field, bays),
     })
   }
 
+  // With its frame, this one can't be taken for a divider's, so it may reach beyond its bay.
   wishes.push(Wish {
     text: own_letter,
     is_framed: true,
-    spots: bays.map(x => Spot { x, y: field.y.middle() }),
+    sites: sites_in(bays, field, field.y.middle()).map(site => Site { ..site, room: field.x }),
   })
 
   labels.place(wishes, field, side.gaps(panel))
 }
 
-// The middle of each stretch of a panel that's between two upright seams, from the centre outward.
-fn bays(panel: Panel, side: View, field: Rect) -> List<Int> {
+// Each stretch of a panel that's between two upright seams, from left to right.
+fn bays(panel: Panel, side: View, field: Rect) -> List<Span> {
   seams = panel.joints.filter_map(joint => {
     if joint.seam.along == side.down { some(side.flatten(panel, joint.seam.strip).x) } else { none }
   })
 
-  stretches = outline.subtract([field.x], seams.sorted_by(span => span.low))
-  stretches.map(span => span.middle()).sorted_by(x => (x - field.x.middle()).abs())
+  outline.subtract([field.x], seams.sorted_by(span => span.low))
 }
 
-// A level seam's letter keeps away from the dividers, where it could be taken for theirs. An
-// upright seam's goes at its middle, or if that's a hole or a slot, on a finger that the panel
+// The middle of each bay at some level, from the centre of the panel outward.
+fn sites_in(bays: [Span], field: Rect, y: Int) -> List<Site> {
+  sites = bays.map(bay => Site { spot: Spot { x: bay.middle(), y }, room: bay })
+  sites.sorted_by(site => (site.spot.x - field.x.middle()).abs())
+}
+
+// A seam's letter keeps out of line with any other divider, where it could be taken for that one's.
+// An upright seam's goes at its middle, or if that's a hole or a slot, on a finger that the panel
 // keeps.
-fn spots_beside(joint: Joint, panel: Panel, side: View, bays: [Int]) -> List<Spot> {
-  middle = side.flatten(panel, joint.seam.strip).middle()
-  if joint.seam.along == side.right { return bays.map(x => Spot { x, y: middle.y }) }
+fn sites_beside(joint: Joint, panel: Panel, side: View, field: Rect, bays: [Span]) -> List<Site> {
+  strip = side.flatten(panel, joint.seam.strip)
+  middle = strip.middle()
+  if joint.seam.along == side.right { return sites_in(bays, field, middle.y) }
 
   var spots: List<Spot> = [middle]
   for index in 0..joint.seam.fingers.count {
@@ -110,7 +117,17 @@ fn spots_beside(joint: Joint, panel: Panel, side: View, bays: [Int]) -> List<Spo
     }
   }
 
-  spots.sorted_by(spot => (spot.y - middle.y).abs())
+  room = room_beside(strip.x, bays)
+  spots.sorted_by(spot => (spot.y - middle.y).abs()).map(spot => Site { spot, room })
+}
+
+// An edge's letter has the bay beside it. A divider's has as much on one side as on the other, so
+// that it stays centred.
+fn room_beside(seam: Span, bays: [Span]) -> Span {
+  next = bays.partition_point(bay => bay.high <= seam.low)
+  if next == 0 { return bays[next] }
+  if next == bays.size { return bays[next - 1] }
+  seam.inset(-min(bays[next - 1].length(), bays[next].length()))
 }
 
 pub fn name(part: Part) -> Text {

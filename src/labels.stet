@@ -4,9 +4,13 @@ import ./outline { Rect, Spot }
 import ./region { Region }
 import ./space { Span }
 
-// Some text, and the spots where it would make sense, best first. A panel's own letter is framed,
+// Some text, and the sites where it would make sense, best first. A panel's own letter is framed,
 // and is larger than those that name its neighbours.
-pub data Wish { text: Text, is_framed: Bool = false, spots: List<Spot> }
+pub data Wish { text: Text, is_framed: Bool = false, sites: List<Site> }
+
+// A label is centred as near to `spot` as it can be, without reaching to the left or right of
+// `room`.
+pub data Site { spot: Spot, room: Span }
 
 // `area` includes some clear space all round. `step` is the size of the font's grid.
 pub data Label { text: Text, is_framed: Bool, area: Rect, step: Int }
@@ -45,7 +49,7 @@ fn place_at_size(wishes: [Wish], field: Rect, obstacles: Region, step: Int) -> L
   }
 
   var labels = List<Label>(), lettered = Region()
-  for Wish { text, is_framed, spots } in wishes {
+  for Wish { text, is_framed, sites } in wishes {
     invariant every spot: Spot {
       lettered.has(spot) == labels.any(label => label.area.has(spot))
     }
@@ -53,11 +57,12 @@ fn place_at_size(wishes: [Wish], field: Rect, obstacles: Region, step: Int) -> L
     own_step = if is_framed { step * 3 / 2 } else { step }
     width = (lettering.width(text) + 2 * padding) * own_step
     height = (lettering.height + 2 * padding) * own_step
-    if width > field.x.length() or height > field.y.length() { return none }
+    if height > field.y.length() { return none }
 
-    areas = spots.map(spot => Rect {
-      x: around(spot.x, width, field.x),
-      y: around(spot.y, height, field.y),
+    areas = sites.filter_map(site => {
+      room = site.room.shared_with(field.x)
+      if width > room.length() { return none }
+      some(Rect { x: around(site.spot.x, width, room), y: around(site.spot.y, height, field.y) })
     })
 
     area = try areas.first_where(candidate => {

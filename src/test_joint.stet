@@ -1,7 +1,7 @@
 // Two small pieces that meet in a corner. They're cut just as the box's panels are, so they show
 // how its joints will fit before a whole sheet is spent.
 import ./fingers { Fingers }
-import ./labels { Wish }
+import ./labels { Site, Wish }
 import ./length { Length, Thickness, mm }
 import ./panel { Joint, Panel, Seam }
 import ./piece { Piece, View }
@@ -40,6 +40,7 @@ pub fn pieces(thickness: Thickness, kerf: Length) -> List<Piece> {
 
 fn engraved(name: Str, text: Str, panel: Panel, view: View, inside: Block, kerf: Length) -> Piece {
   field = view.flatten(panel, inside)
-  placed = labels.place([Wish { text, spots: [field.middle()] }], field, [])
+  wish = Wish { text, sites: [Site { spot: field.middle(), room: field.x }] }
+  placed = labels.place([wish], field, [])
   Piece(name, panel, view, kerf, placed.flat_map(label => label.strokes()))
 }
