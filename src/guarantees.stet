@@ -40,10 +40,6 @@ pub proof fn shell_is_whole(box: Box, point: Point) {
     prove box.keeps(divider, point)
     prove box.parts().has(divider) and box.panel(divider).has(point)
   } else {
-    prove every mate: Part {
-      if box.includes(mate) { not box.yields(owner, mate, point) }
-    }
-
     prove box.keeps(owner, point)
   }
 }

@@ -44,6 +44,7 @@ fn contours(blank: Rect, gaps: [Rect]) -> List<Contour> {
 
   var found = List<Contour>(), is_used = List.filled(edges.size, false)
   for first in 0..edges.size {
+    // The contours that are finished account for just the edges that have been used.
     invariant every spot: Spot {
       windings(found, spot.x, spot.y) == used_crossings(edges, is_used, spot.x, spot.y)
     }
@@ -173,7 +174,6 @@ fn upright_edges(blank: Rect, gaps: [Rect]) -> List<Edge> {
 
     after = if blank.x.has(x) { subtract([blank.y], removed) } else { List<Span>() }
     prove is_column(after, blank, gaps, x)
-    prove is_column(before, blank, gaps, x - 1)
     (begun, ended) = (subtract(after, before), subtract(before, after))
     upward = begun.map(span => edge_along(span, x, is_up: true))
     downward = ended.map(span => edge_along(span, x, is_up: false))

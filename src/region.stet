@@ -18,13 +18,7 @@ pub fn Region.new(rects: [Rect] = []) -> Region {
   claim every spot: Spot { result.has(spot) == rects.any(rect => rect.has(spot)) }
 
   var region = Region { clusters: [] }
-  for index, rect in rects {
-    invariant every spot: Spot {
-      region.has(spot) == rects[..index].any(added => added.has(spot))
-    }
-
-    region.add(rect)
-  }
+  for rect in rects { region.add(rect) }
 
   region
 }
@@ -32,12 +26,9 @@ pub fn Region.new(rects: [Rect] = []) -> Region {
 pub fn Region.add(edit self, rect: Rect) {
   claim every spot: Spot { @has(spot) == ((old self).has(spot) or rect.has(spot)) }
 
+  // Two clusters of one size make a larger one, as digits carry in a binary counter.
   var newest = Cluster { bounds: rect }
   while @clusters.last()?.size == newest.size {
-    invariant every spot: Spot {
-      (@has(spot) or newest.has(spot)) == ((old self).has(spot) or rect.has(spot))
-    }
-
     newest = joined(@clusters.remove(@clusters.size - 1), newest)
   }
 

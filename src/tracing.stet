@@ -221,7 +221,6 @@ proof fn link_is_border(edges: [Edge], from: Edge, to: Edge, blank: Rect, gaps: 
 
   // Nothing is left over at the end of a row, so the two are in the same one.
   surplus_by_crossings(edges, Int.max_value(), y)
-  prove changes_at(blank, gaps, to.start.x, if to.end.y < y { y - 1 } else { y }, to.end.y < y)
   prove every x in min(from.end.x, to.start.x)..max(from.end.x, to.start.x) {
     is_solid(blank, gaps, x, y) == (from.end.x < to.start.x)
       and is_solid(blank, gaps, x, y - 1) != (from.end.x < to.start.x)
