@@ -1,5 +1,4 @@
 // Runs the command, builds the box from its SVG, and measures what was built.
-import arrays
 import server/scenarios { CommandResult, run_command }
 import ./engraving { Engraving }
 import ./main
@@ -380,17 +379,17 @@ test "each piece has its listed letter in a frame, and each mate's letter beside
   }
 }
 
+fn Side.cramped(self) -> Side {
+  Side { ..self, first: @first / 20, third: @third.map(extra => extra / 20) }
+}
+
 // The same order with narrow compartments at the ends, and tall fingers that let the letters stay
 // large enough to reach across them.
 fn Order.cramped(self) -> Order {
   Order {
     ..self,
     gauge: 100 + @gauge / 4,
-    sides: arrays.map(@sides, side => Side {
-      ..side,
-      first: side.first / 20,
-      third: side.third.map(extra => extra / 20),
-    }),
+    sides: [@sides[0].cramped(), @sides[1].cramped()],
     divider_height: 900,
     finger: 900,
   }
