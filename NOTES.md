@@ -1,16 +1,9 @@
 # Notes
 
 ## Open questions
-SPEC.md is a short brief. These are the answers that the program gives until the owner says otherwise.
-- **Which lid styles?** Open, closed with fingers, lift-off and sliding.
-- **Which divider layouts?** A grid of columns and rows, each of its own size. Every divider runs from wall to wall, so there are no L-shaped or merged compartments.
-- **Does the inside size include the dividers?** Yes: it's measured from wall to wall, and from the floor to the underside of the lid.
-- **How large can a number be?** Lengths are millimetres with up to three decimals, and at most 10 m. The sheet is at least 0.1 mm thick. A number outside that is taken for a slip, and refused.
-- **How many compartments?** Up to 50,000 each way, which is more than can be drawn. A thousand each way makes 850 MB of SVG, in 25 seconds and 3 GB of memory, and all three grow with the number of crossings. 50,000 one way takes over a minute, since every pair of parts is tried for a joint. The alternative is to refuse more than a few hundred.
-- **How shallow can a tray or a divider be?** Three thicknesses, for three fingers. The alternative is a single finger, which is odd too, but doesn't interlock.
-- **How small can a letter be?** There's no limit, and a panel's letters all shrink together. Dividers 3 mm high in 1 mm sheet leave a whole wall with letters of half a millimetre. The alternative is to shrink only the crowded ones, or to leave them out.
-- **Should inside corners be relieved?** They aren't, so a round beam leaves a fillet of half a kerf in each. That may stop a hard sheet such as acrylic from seating fully. The alternative is a small overcut, which would show.
-- **Which laser software reads it?** Any that tells cuts from engraving by colour. All lines are 0.1 mm wide, so a driver that only cuts hairlines needs them thinner.
+These are the answers that the program gives until the owner says otherwise.
+- **What if a run is killed, or the power fails, while sheets are being replaced?** Several files can't change in one step, so some may be missing. Those that are there are all old or all new, and running the command again completes the set.
+- **What if a sheet's name is a symbolic link?** It counts as a file that can't be written, as a folder or a read-only file does. The alternative is to follow it, as `-o` does without `--sheet`, but sheets in different folders can't safely be replaced together.
 
 ## What must always hold
 1. Every finger has exactly one matching gap, so no two panels claim the same spot, and no joint has a hole in it.
@@ -21,8 +14,15 @@ SPEC.md is a short brief. These are the answers that the program gives until the
 6. Each panel comes off the laser in one piece, clear of the others, with its letters on it.
 7. A box that can't be made is refused with a reason, before any material is wasted.
 8. The box can be put together in README.md's order, and a lift-off or sliding lid comes off again.
+9. The sheets together hold every part exactly once for each copy, wholly on its sheet and clear of the others.
+10. Turned or not, each piece comes off the laser just as it does without `--sheet`, letters included.
+11. Old and new sheets never mix.
 
 ## Other rules
+- Dividers make a grid. Each runs from wall to wall, so there are no L-shaped or merged compartments.
+- The inside size includes the dividers. It's measured from wall to wall, and from the floor to the underside of the lid.
+- Lengths have up to three decimals, and are at most 10 m. The sheet is at least 0.1 mm thick. A number outside that is taken for a slip, and refused.
+- There can be 50,000 compartments each way, which is more than can be drawn. A thousand each way makes 850 MB of SVG, in 25 seconds and 3 GB of memory, and all three grow with the number of crossings and of copies. 50,000 one way takes over a minute.
 - Fingers are counted on both panels together, between the corners, or up to the rim where there's no corner. An edge gets the odd count that's nearest to its length over the wanted width, at least three, and no more than the thickness allows. A tie goes to the larger count. So the width, depth, height and dividers' height each have to be at least three thicknesses.
 - The micrometres that don't divide evenly among an edge's fingers go to the two at its ends.
 - The kerf has to be less than the thickness. Neither has a default, since a wrong guess would waste a sheet.
@@ -36,5 +36,15 @@ SPEC.md is a short brief. These are the answers that the program gives until the
 - A sliding lid pulls out at the front by a handle, which sticks out three thicknesses. It runs in a slot through each side, under a rail that's three thicknesses tall.
 - The plug, on each side, and the sliding lid have a tenth of a thickness of play. Joints have none.
 - Letters run from A to Z and then AA, starting with the floor, the front, the back, the left and the right. They shrink to fit a crowded piece, and so that only a divider's own letter, or the framed one, is in line with its holes or its slot.
-- Pieces are laid out on one sheet, with 3 mm of waste between them. It isn't fitted to any laser's bed.
+- Letters have no smallest size, and a panel's all shrink together.
+- Inside corners aren't relieved, so a round beam leaves a fillet of half a kerf in each.
+- All lines are 0.1 mm wide, and only their colour tells cuts from engraving.
+- Cut lines stay 3 mm and a kerf from other pieces' and from the edge. Exactly that much is enough.
+- Without `--sheet`, all the pieces go on one page, which isn't fitted to any laser's bed.
+- Copies have the same letters. From the second on, their groups' names end in `-copy-2` and so on. `--test-only` ignores `--copies`.
+- Counting pieces as the rectangles around their cut lines, no part lies on a later sheet while an earlier one has room for it. No sheet is empty, and allowing turns never takes more sheets than `--keep-grain`. The count may not be the fewest possible, but the same command always gives the same layout.
+- The test joint comes once. It goes on the first sheet that has room for both its pieces once the parts are placed, and is left out if none has. `--keep-grain` applies to it too.
+- If a part can't fit on an empty sheet, the first such is named, with the smallest sheet that would take every part. The longer side comes first, or with `--keep-grain` the width. With `--test-only`, only the joint has to fit.
 - `-o` replaces an existing file, all or nothing. A refused box leaves it alone.
+- With `--sheet`, the number goes before a final `.svg` in lower case, or else at the end of the name. If one sheet can't be written, every file is left as it was. A file with the next number is left alone, and reported.
+- Sheets are prepared in a hidden folder beside them, `.fingerbox-saving`. If a run is killed and leaves it behind, the next one removes it. Runs that save sheets in the same folder take turns.
