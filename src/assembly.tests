@@ -325,14 +325,24 @@ test "the test joint makes a solid corner of five fingers" (order: Order) with s
 }
 
 test "every piece is on the page, with 3 mm of waste all round it" (order: Order) with scenarios {
-  Drawing { width, height, pieces } = draw(order.command())
-  waste = 3000 * micrometre
-  page = Bounds { left: 0, top: 0, right: width, bottom: height }
-  burned = pieces.map(drawn => drawn.burned(order.kerf()))
-  for index, bounds in burned {
-    expect page.encloses(bounds.grown(waste))
-    expect burned[..index].all(other => bounds.distance_to(other) >= waste)
+  expect draw(order.command()).is_well_spaced(order.kerf())
+}
+
+test "copies differ only in their names, and share a page with one test joint" (order: Order)
+    with scenarios {
+  var expected = Map<Text, Drawn>()
+  for drawn in draw(order.command()).pieces {
+    expected[drawn.id] = drawn.at_origin()
+    if drawn.id.starts_with("test-") { continue }
+    for id in ["{drawn.id}-copy-2", "{drawn.id}-copy-3"] {
+      expected[id] = Drawn { ..drawn.at_origin(), id }
+    }
   }
+
+  drawing = draw("{order.command()} --copies 3")
+  expect drawing.is_well_spaced(order.kerf())
+  expect drawing.pieces.size == expected.size
+  expect Map.of(drawing.pieces, drawn => (copy drawn.id, drawn.at_origin())) == expected
 }
 
 // Each part's name by its letter, from the list on standard error.

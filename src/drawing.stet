@@ -22,6 +22,22 @@ pub fn pieces(box: Box, kerf: Length) -> List<Piece> {
   box.parts().map(part => piece_for(box, part, kerf))
 }
 
+pub type Copies = Int where 1 <= it <= 100
+
+// The pieces for several boxes, with all the copies of one part before those of the next.
+pub fn copied(take pieces: List<Piece>, copies: Copies) -> List<Piece> {
+  var all = List<Piece>()
+  for piece in take pieces {
+    first = all.size
+    all.push(piece)
+    for number in 2..=copies {
+      all.push(Piece { ..all[first], name: "{all[first].name}-copy-{number}" })
+    }
+  }
+
+  all
+}
+
 fn piece_for(box: Box, part: Part, kerf: Length) -> Piece {
   claim if box.parts().has(part) and kerf < box.request.thickness {
     result.leaves(box.panel(part), view(part), kerf)

@@ -22,7 +22,8 @@ fn main() -> u8 {
   options = cli.read<Options>("fingerbox") catch e { return cli.report(e) }
   box = Box(options.request()) catch refusal { return report_error(1, refusal.message()) }
   kerf = options.kerf.length
-  var pieces = if options.test_only { List<Piece>() } else { drawing.pieces(box, kerf) }
+  parts = if options.test_only { List<Piece>() } else { drawing.pieces(box, kerf) }
+  var pieces = drawing.copied(parts, options.copies)
   pieces.append(test_joint.pieces(box.request.thickness, kerf))
   sheet = sheet.arrange(pieces, kerf)
   title = "{options.size} mm inside, {options.thickness} mm sheet, {options.kerf} mm kerf"

@@ -49,6 +49,14 @@ test "the test joint comes with the box, or by itself" with scenarios {
   })
 }
 
+test "one copy is the default, and the test joint by itself has no more" with scenarios {
+  with_tool(() => {
+    expect run_command("30x20x9 -t 3 -k 0.2 --copies 1") == run_command("30x20x9 -t 3 -k 0.2")
+    expect run_command("30x20x9 -t 3 -k 0.2 --test-only --copies 100")
+      == run_command("30x20x9 -t 3 -k 0.2 --test-only")
+  })
+}
+
 test "a box that can't be made is refused, and nothing is written" with scenarios {
   with_tool(() => {
     expect run_command("30x20x8 -t 3 -k 0.2 -o old.svg") == refusal(
@@ -98,6 +106,9 @@ test "a wrong command line is refused" with scenarios {
     ("30x20x9 -t 3 -k 0 --rows 0", "a count from 1"),
     ("30x20x9 -t 3 -k 0 --rows 99999999999", "a count from 1"),
     ("30x20x9 -t 3 -k 0 --columns 10,,auto", "two or more sizes"),
+    ("30x20x9 -t 3 -k 0 --copies 0", "--copies"),
+    ("30x20x9 -t 3 -k 0 --copies 101", "--copies"),
+    ("30x20x9 -t 3 -k 0 --copies 1.5", "--copies"),
     ("30x20x9 -t 3 -k 3", "--kerf has to be less than --thickness"),
   )
 

@@ -2,6 +2,7 @@
 import cli
 import ./box { Lid, Request }
 import ./compartments { Layout }
+import ./drawing { Copies }
 import ./length { Length, Thickness, mm }
 
 // Draws the panels of a finger-jointed box as SVG, for a laser cutter. Lengths are in millimetres.
@@ -14,6 +15,7 @@ pub data Options {
   rows: Compartments?,       // the same, from front to back
   divider_height: Measure?,  // how tall the dividers are (default: the inside height)
   finger: Measure?,          // the finger width to aim for (default: 10, or 3 thicknesses)
+  copies: Copies = 1,        // how many boxes to draw, from 1 to 100
   test_only: Bool,           // draw just the test joint, to try the kerf
   out: cli.File?,            // where to save the SVG (default: print it)
 }
@@ -30,6 +32,7 @@ pub Options is cli.Cli {
   rows as "-r --rows LAYOUT",
   divider_height as "--divider-height MM",
   finger as "--finger MM",
+  copies as "--copies N",
   out as "-o --out FILE"
 }
 

@@ -116,6 +116,34 @@ pub fn Drawn.burned(self, kerf: Int) -> Bounds {
   Bounds(@cuts.flat_map(cut => copy cut)).grown(kerf / 2)
 }
 
+// The same piece, with the top left of its cut lines at the origin.
+pub fn Drawn.at_origin(self) -> Drawn {
+  Bounds { left, top, .. } = @burned(0)
+  @redrawn((x, y) => (x - left, y - top))
+}
+
+fn Drawn.redrawn(self, move: fn(Int, Int) -> (Int, Int)) -> Drawn {
+  [cuts, engraving] = [@cuts, @engraving].map(paths => paths.map(path => path.map(line => {
+    ((x1, y1), (x2, y2)) = (move(line.x1, line.y1), move(line.x2, line.y2))
+    Line { x1, y1, x2, y2 }
+  }))) else panic("there are two kinds of line")
+
+  Drawn { id: @id, cuts, engraving }
+}
+
+// Whether every piece is on the page, with 3 mm of waste all round it.
+pub fn Drawing.is_well_spaced(self, kerf: Int) -> Bool {
+  waste = 3000 * micrometre
+  page = Bounds { left: 0, top: 0, right: @width, bottom: @height }
+  burned = @pieces.map(drawn => drawn.burned(kerf))
+  for index, bounds in burned {
+    if not page.encloses(bounds.grown(waste)) { return false }
+    if burned[..index].any(other => bounds.distance_to(other) < waste) { return false }
+  }
+
+  true
+}
+
 // Whether a spot on the sheet is part of the piece, after the beam has burned along its cuts.
 pub fn Drawn.survives(self, x: Int, y: Int, kerf: Int) -> Bool {
   var is_inside = false
