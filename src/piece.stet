@@ -81,3 +81,18 @@ pub fn Piece.new(
     })),
   }
 }
+
+// The same piece, after a quarter turn clockwise.
+pub fn Piece.turned(self) -> Piece {
+  Piece {
+    name: @name,
+    width: @height,
+    height: @width,
+    cuts: turned_lines(@cuts, @height),
+    engraving: turned_lines(@engraving, @height),
+  }
+}
+
+fn turned_lines(lines: [List<Spot>], height: Size) -> List<List<Spot>> {
+  lines.map(line => line.map(spot => Spot { x: height - spot.y, y: spot.x }))
+}

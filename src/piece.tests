@@ -15,3 +15,16 @@ test "a piece is a kerf larger than its panel" {
   expect piece.cuts[0].map(spot => (spot.x, spot.y))
     == [(0, 18), (0, 0), (32, 0), (32, 22), (5, 22), (5, 18)]
 }
+
+test "a quarter turn takes the bottom left to the top left, with what's engraved there" {
+  turned = Piece("front", wall, :from_front, 2, [[Spot { x: 6, y: 17 }]]).turned()
+  expect (turned.name, turned.width, turned.height) == ("front", 22, 32)
+  expect turned.cuts[0].map(spot => (spot.x, spot.y))
+    == [(4, 0), (22, 0), (22, 32), (0, 32), (0, 5), (4, 5)]
+  expect turned.engraving == [[Spot { x: 4, y: 7 }]]
+}
+
+test "four quarter turns leave a piece as it was" {
+  piece = Piece("front", wall, :from_front, 3, [[Spot { x: 6, y: 17 }, Spot { x: 9, y: 2 }]])
+  expect piece.turned().turned().turned().turned() == piece
+}
