@@ -14,6 +14,21 @@ pub fn Rect.has(self, spot: Spot) -> Bool { @x.has(spot.x) and @y.has(spot.y) }
 
 pub fn Rect.overlaps(self, other: Rect) -> Bool { @x.overlaps(other.x) and @y.overlaps(other.y) }
 
+pub fn Rect.encloses(self, other: Rect) -> Bool {
+  @x.low <= other.x.low
+    and other.x.high <= @x.high
+    and @y.low <= other.y.low
+    and other.y.high <= @y.high
+}
+
+// Whether it's wholly to one side of the other. They may touch.
+pub fn Rect.is_clear_of(self, other: Rect) -> Bool {
+  @x.high <= other.x.low
+    or other.x.high <= @x.low
+    or @y.high <= other.y.low
+    or other.y.high <= @y.low
+}
+
 pub fn Rect.stretched_to(self, other: Rect) -> Rect {
   Rect { x: @x.stretched_to(other.x), y: @y.stretched_to(other.y) }
 }

@@ -1,0 +1,55 @@
+pub type Side = Int where 1 <= it <= 6
+
+pub const small_area = Rect { x: Span(2, 11), y: Span(3, 10) }
+
+pub fn items_of(sizes: [(Side, Side)]) -> List<Item> {
+  List.filled_by(sizes.size, index => {
+    Item { index, shape: Shape { width: sizes[index].0, height: sizes[index].1 } }
+  })
+}
+
+// Tries the item at every spot.
+pub fn free_slots(page: Page, item: Item, may_turn: Bool) -> List<Slot> {
+  var slots = List<Slot>()
+  for x in page.area.x.low..page.area.x.high {
+    for y in page.area.y.low..page.area.y.high {
+      for is_turned in [false, true] {
+        slot = Slot { item, at: Spot { x, y }, is_turned }
+        is_free = slot.rect().x.high <= page.area.x.high
+          and slot.rect().y.high <= page.area.y.high
+          and not page.slots.any(other => other.rect().overlaps(slot.rect()))
+        if is_free and (may_turn or not is_turned) { slots.push(slot) }
+      }
+    }
+  }
+
+  slots
+}
+
+test "wherever the others lie, an item has an opening just if there's room for it" (
+  steps: List<(Side, Side, u8)>,
+  may_turn: Bool,
+) {
+  var page = Page(small_area)
+  for index, item in items_of(steps.map(step => (step.0, step.1))) {
+    free = free_slots(page, item, may_turn)
+    openings = page.openings(item, may_turn)
+    expect openings.is_empty() == free.is_empty()
+    expect openings.all(opening => free.has(opening.slot))
+    if not free.is_empty() { page.add(free[Int(steps[index].2) % free.size]) }
+  }
+}
+
+test "rows of equal items leave few gaps to search" {
+  var page = Page(Rect { x: Span(0, 1001), y: Span(0, 1001) })
+  for index in 0..5050 {
+    at = Spot { x: index % 100 * 10, y: index / 100 * 10 }
+    page.add(Slot {
+      item: Item { index, shape: Shape { width: 10, height: 10 } },
+      at,
+      is_turned: false,
+    })
+  }
+
+  expect page.gaps.size == 3
+}
