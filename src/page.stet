@@ -42,6 +42,23 @@ pub fn Page.add(edit self, slot: Slot) {
   @slots.push(slot)
 }
 
+// Adds both items, or neither if there's no room for the two together.
+pub fn Page.add_pair(edit self, a: Item, b: Item, may_turn: Bool) -> Bool {
+  // If they fit, one is above the other or to its left, and can move to the top left of its gap.
+  for (first, second) in [(a, b), (b, a)] {
+    for opening in @openings(first, may_turn) {
+      var trial = copy self
+      trial.add(opening.slot)
+      next = trial.openings(second, may_turn).first() else continue
+      trial.add(next.slot)
+      self = trial
+      return true
+    }
+  }
+
+  false
+}
+
 fn gaps_around(taken: Rect, gaps: [Rect]) -> List<Rect> {
   var left = gaps.filter(gap => gap.is_clear_of(taken))
   for gap in gaps {

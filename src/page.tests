@@ -40,6 +40,27 @@ test "wherever the others lie, an item has an opening just if there's room for i
   }
 }
 
+test "a pair is added just if there's room for both, wherever the others lie" (
+  steps: List<(Side, Side, u8)>,
+  pair: [(Side, Side); 2],
+  may_turn: Bool,
+) {
+  [a, b] = items_of(pair) else panic("there are two")
+  var page = Page(small_area)
+  for index, item in items_of(steps.map(step => (step.0, step.1))) {
+    for_b = free_slots(page, b, may_turn)
+    has_room = free_slots(page, a, may_turn)
+      .any(slot => { for_b.any(other => not other.rect().overlaps(slot.rect())) })
+
+    var after = copy page
+    expect after.add_pair(a, b, may_turn) == has_room
+    expect after.slots.size == page.slots.size + if has_room { 2 } else { 0 }
+
+    free = free_slots(page, item, may_turn)
+    if not free.is_empty() { page.add(free[Int(steps[index].2) % free.size]) }
+  }
+}
+
 test "rows of equal items leave few gaps to search" {
   var page = Page(Rect { x: Span(0, 1001), y: Span(0, 1001) })
   for index in 0..5050 {
