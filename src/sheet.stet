@@ -9,6 +9,9 @@ pub data Sheet { width: Int, height: Int, pieces: List<Placed> }
 // The waste that's left between two cuts, and around the sheet's edge.
 const margin = 3 * mm
 
+// The distance that cut lines keep, since the beam burns half a kerf on each side of them.
+pub fn spacing_for(kerf: Length) -> Int { margin + kerf }
+
 // Puts the tallest pieces first, each in the first row that has room for it.
 pub fn arrange(take pieces: List<Piece>, kerf: Length) -> Sheet {
   // Every piece is placed once. Its cuts have 3 mm and a kerf between them and any other piece's,
@@ -17,7 +20,7 @@ pub fn arrange(take pieces: List<Piece>, kerf: Length) -> Sheet {
   claim every placed in result.pieces { result.holds(placed, 3000 + kerf) }
   claim are_apart(result.pieces, 3000 + kerf)
 
-  spacing = margin + kerf
+  spacing = spacing_for(kerf)
   row_width = pleasing_width(pieces, spacing)
   pieces.sort_by(piece => -piece.height)
 
