@@ -1,0 +1,123 @@
+// Saves a set of numbered sheets, all or nothing.
+//
+// The new sheets are written in a hidden folder. Then all the old ones move out before the first
+// new one moves in, so the two never mix, even if the run is killed or the power fails.
+import io
+import system { FsError, Setting }
+
+const workspace = ".fingerbox-saving"
+
+// Which sheet couldn't be saved, and whether every file is as it was.
+data Failure { number: Size = 1, reason: FsError, is_undone: Bool = true }
+
+// Returns the file with the next number, if one is left over from before.
+pub fn save(out: Setting, images: [Text]) -> Text? {
+  // With the suffix, even a name such as "." or "trays/" is that of a file in a folder.
+  beside: Setting = "{out}-1"
+  names = List.filled_by(images.size + 1, index => last_name(numbered(out.path_text(), index + 1)))
+  {
+    folder = io.Folder.open_to_edit("{beside.parent_folder()}")
+    _lock = folder.lock()
+    has_leftover = folder.exists(names[images.size])
+    replace_all(folder, names[..images.size], images)
+    if has_leftover { some(numbered(out, images.size + 1)) } else { none }
+  } catch e {
+    Failure { number, reason, is_undone } = match e {
+      Failure(failure) => failure
+      io.Error(error) => Failure { reason: error.reason }
+    }
+
+    note = if is_undone { "" } else { " (some old sheets may be in {workspace}/old)" }
+    fail io.Error { path: numbered(out, number) + note, reason, may_be_partly_done: not is_undone }
+  }
+}
+
+fn numbered(out: Str, number: Size) -> Text {
+  stem = out.strip_suffix(".svg") else return "{out}-{number}"
+  "{stem}-{number}.svg"
+}
+
+fn last_name(path: Str) -> Text { path.cut_last('/').1 else path }
+
+fn replace_all(folder: io.Folder, names: [Text], images: [Text]) {
+  folder.remove_tree(workspace, durable: false)  // A run that was killed leaves it behind.
+  {
+    (new, old) = (subfolder(folder, "new"), subfolder(folder, "old"))
+    for_each_sheet(names, index => stage(folder, names[index], images[index], new))
+    folder.sync_tree(workspace)
+    exchange(folder, names, new, old)
+  } catch e {
+    // If the disk is too broken to move the old sheets back, they stay in the hidden folder.
+    if e is not Failure { is_undone: false, .. } { tidy(folder) }
+    fail e
+  }
+
+  tidy(folder)
+}
+
+fn subfolder(folder: io.Folder, name: Str) -> io.Folder {
+  folder.make_folders("{workspace}/{name}")
+  folder.subfolder("{workspace}/{name}")
+}
+
+fn stage(folder: io.Folder, name: Str, image: Str, new: io.Folder) {
+  // A folder, a link or a read-only file could be moved out of the way, but mustn't be.
+  if folder.exists(name) { _ = folder.open_to_write(name, create: false) }
+  folder.stage(name, image, at: name, durable: false, drafts: new)
+}
+
+fn exchange(folder: io.Folder, names: [Text], new: io.Folder, old: io.Folder) {
+  {
+    move_each(names, folder, old, name => folder.exists(name))
+    sync_moves(folder)
+    move_each(names, new, folder, _ => true)
+    sync_moves(folder)
+  } catch e {
+    failure = match e {
+      Failure(failure) => failure
+      io.Error(error) => Failure { reason: error.reason }
+    }
+
+    undo(folder, names, new, old) catch _ { fail Failure { ..failure, is_undone: false } }
+    fail failure
+  }
+}
+
+// A move that failed may still have happened, so this looks at where each file is.
+fn undo(folder: io.Folder, names: [Text], new: io.Folder, old: io.Folder) {
+  move_each(names, folder, new, name => not new.exists(name))
+  sync_moves(folder) catch _ {}  // A disk that can't sync may still take the old sheets back.
+  move_each(names, old, folder, name => old.exists(name))
+  sync_moves(folder) catch _ {}
+}
+
+// A power cut can undo a move until the folders at both its ends are synced.
+fn sync_moves(folder: io.Folder) { folder.sync_all(["{workspace}/new", "{workspace}/old", ""]) }
+
+fn move_each(
+  names: [Text],
+  from: io.Folder,
+  to: io.Folder,
+  is_due: fn(Str) -> Bool fails io.Error,
+) {
+  for_each_sheet(names, index => {
+    name = names[index]
+    if is_due(name) { from.rename_new(name, name, durable: false, into: to) }
+  })
+}
+
+fn for_each_sheet(names: [Text], step: fn(Size) fails io.Error) {
+  for index in 0..names.size {
+    step(index) catch e { fail Failure { number: index + 1, reason: e.reason } }
+  }
+}
+
+// The sheets are as they should be by now, and if this fails, the next run tries again.
+fn tidy(folder: io.Folder) {
+  folder.remove_tree(workspace) catch _ {}
+}
+
+expect numbered("tray.svg", 2) == "tray-2.svg"
+expect numbered("a.svg/b.svg.svg", 10) == "a.svg/b.svg-10.svg"
+expect numbered("tray", 1) == "tray-1"
+expect numbered("tray.SVG", 1) == "tray.SVG-1"

@@ -1,0 +1,115 @@
+import file_details
+import system { FakeDisk }
+
+const new_sheets: List<Text> = ["new 1", "new 2", "new 3"]
+
+// The second sheet has no old file to replace.
+fn disk_with_old_sheets() -> FakeDisk {
+  var disk = FakeDisk.new()
+  for number in [1, 3] { disk.files["tray-{number}.svg"] = copy "old {number}".bytes }
+  disk
+}
+
+with Fs, Disk, FileInfo, FileControl = disk_with_old_sheets()
+
+fn sheets_in(folder: Path) -> List<Text> {
+  names = io.list_names(folder).filter(name => name != workspace)
+  names.map(name => io.read_text("{folder}/{name}"))
+}
+
+test "the sheets replace those that were there, and nothing else is left" {
+  expect save("tray.svg", new_sheets) is none
+  expect io.list_names(".") == ["tray-1.svg", "tray-2.svg", "tray-3.svg"]
+  expect sheets_in(".") == new_sheets
+}
+
+test "a file with the next number is left alone, and reported" {
+  expect save("tray.svg", new_sheets[..2]) == "tray-3.svg"
+  expect sheets_in(".") == ["new 1", "new 2", "old 3"]
+}
+
+test "the sheets go in the folder that was named" {
+  io.make_folders("trays")
+  expect save("trays/deep", new_sheets[..1]) is none and save("trays/", new_sheets[..1]) is none
+  expect io.list_names("trays") == ["-1", "deep-1"]
+  expect save("nowhere/deep", new_sheets) fails io.Error {
+    path: "nowhere/deep-1",
+    reason: :missing,
+    ..,
+  }
+}
+
+test "a folder, a link or a read-only file is named, and nothing is replaced" {
+  reason: FsError = each(:is_folder, :link, :denied)
+  match reason {
+    :is_folder => io.make_folders("tray-2.svg")
+    :link => file_details.make_symlink("tray-1.svg", "tray-2.svg")
+    else => {
+      io.save("tray-2.svg", "old 2")
+      file_details.chmod("tray-2.svg", 0o444)
+    }
+  }
+
+  before = io.list(".")
+  expect save("tray.svg", new_sheets) fails io.Error {
+    path: "tray-2.svg",
+    reason,
+    may_be_partly_done: false,
+    ..,
+  }
+
+  expect io.list(".") == before
+}
+
+// More than a save of three sheets makes, as the last case shows.
+const most_changes = 50
+
+test "whichever change fails, the sheets are all new, or all as they were" {
+  failing = each(0..=most_changes)
+  Fs.failing_changes = [failing]
+  _ = save("tray.svg", new_sheets) catch failure {
+    expect not failure.may_be_partly_done and failing < most_changes
+    expect io.list_names(".") == ["tray-1.svg", "tray-3.svg"]
+    expect sheets_in(".") == ["old 1", "old 3"]
+    return
+  }
+
+  expect sheets_in(".") == new_sheets
+}
+
+test "if moving them back fails too, the old sheets are kept, and don't mix with the new" {
+  Fs.failing_changes = [each(0..most_changes), each(0..8)]
+  _ = save("tray.svg", new_sheets) catch failure {
+    if not failure.may_be_partly_done {
+      expect sheets_in(".") == ["old 1", "old 3"]
+    } else {
+      (shown, hidden) = (sheets_in("."), sheets_in("./{workspace}/old"))
+      expect ["old 1", "old 3"].all(sheet => shown.has(sheet) or hidden.has(sheet))
+      expect is_unmixed(shown)
+    }
+
+    return
+  }
+
+  expect sheets_in(".") == new_sheets
+}
+
+fn is_unmixed(sheets: [Text]) -> Bool {
+  sheets.all(sheet => new_sheets.has(sheet)) or sheets.all(sheet => sheet is "old 1" | "old 3")
+}
+
+test "whenever the power fails, old and new sheets don't mix, and another run finishes the job" {
+  Disk.power_loss_after = each(0..=most_changes)
+  is_saved = {
+    _ = save("tray.svg", new_sheets)
+    true
+  } catch _ {
+    false
+  }
+
+  Disk.restart(each(0..10))
+  expect if is_saved { sheets_in(".") == new_sheets } else { is_unmixed(sheets_in(".")) }
+
+  _ = save("tray.svg", new_sheets)
+  expect sheets_in(".") == new_sheets and not io.exists("./{workspace}")
+}
