@@ -1,14 +1,16 @@
 // fingerbox WIDTHxDEPTHxHEIGHT --thickness MM --kerf MM [OPTIONS]
 //
-// Exits with 1 for a box that can't be made, 2 for a wrong command line, and 3 if the drawing
-// couldn't be written.
+// Exits with 1 for a box that can't be made or doesn't fit the sheets, 2 for a wrong command line,
+// and 3 if the drawing couldn't be written.
 import cli
 import io
 import system
 import ./box { Box }
 import ./drawing
+import ./nesting { Stock }
 import ./options { Options }
 import ./piece { Piece }
+import ./saving
 import ./sheet
 import ./summary
 import ./svg
@@ -16,25 +18,72 @@ import ./test_joint
 
 // Nothing is drawn or saved for a box that was refused, so an existing file is left alone.
 claim before io.save_or_print(_, _) { Box.new returned _ }
-claim never uses files except [io.save_or_print]
+claim before saving.save(_, _) { Box.new returned _ and nesting.nest returned _ }
+claim never uses files except [io.save_or_print, saving.save]
+
+// Only one sheet can be printed.
+type NeedsFiles { sheet_count: Size }
 
 fn main() -> u8 {
   options = cli.read<Options>("fingerbox") catch e { return cli.report(e) }
   box = Box(options.request()) catch refusal { return report_error(1, refusal.message()) }
-  kerf = options.kerf.length
-  parts = if options.test_only { List<Piece>() } else { drawing.pieces(box, kerf) }
-  var pieces = drawing.copied(parts, options.copies)
-  pieces.append(test_joint.pieces(box.request.thickness, kerf))
-  sheet = sheet.arrange(pieces, kerf)
-  title = "{options.size} mm inside, {options.thickness} mm sheet, {options.kerf} mm kerf"
-  image = svg.render(sheet, title)
-  io.save_or_print(options.out?.path(), add => add(image)) catch e {
-    return report_error(3, "couldn't write the drawing: {e}")
+  lines = draw(box, options) catch e {
+    return match e {
+      nesting.Misfit(misfit) => report_error(1, misfit.message())
+      NeedsFiles(needs) => {
+        report_error(2, "this takes {needs.sheet_count} sheets: use -o to save a file for each")
+      }
+      io.Error(error) => report_error(3, "couldn't write the drawing: {error}")
+    }
   }
 
   if not options.test_only { io.print_error(summary.of_box(box).join("\n")) }
-  io.print_error(summary.of_sheet(sheet))
+  io.print_error(lines.join("\n"))
   0
+}
+
+// Prints or saves the drawing, and returns what there is to say about it.
+fn draw(box: Box, options: Options) -> List<Text> {
+  kerf = options.kerf.length
+  one_box = if options.test_only { List<Piece>() } else { drawing.pieces(box, kerf) }
+  parts = drawing.copied(one_box, options.copies)
+  joint = test_joint.pieces(box.request.thickness, kerf)
+  if options.stock() is some(stock) { return draw_sheets(parts, joint, stock, options) }
+
+  sheet = sheet.arrange(parts + joint, kerf)
+  image = svg.render(sheet, title(options))
+  io.save_or_print(options.out?.path(), add => add(image))
+  [summary.of_sheet(sheet)]
+}
+
+fn draw_sheets(
+  take parts: List<Piece>,
+  joint: [Piece],
+  stock: Stock,
+  options: Options,
+) -> List<Text> {
+  part_count = parts.size
+  nests = nesting.nest(parts, joint, stock, options.kerf.length)
+  if options.out is none and nests.size > 1 { fail NeedsFiles { sheet_count: nests.size } }
+
+  images = List.filled_by(nests.size, index => {
+    svg.render(nests[index].sheet, "{title(options)}, sheet {index + 1} of {nests.size}")
+  })
+
+  var lines = summary.of_nests(nests, stock, part_count, options.copies)
+  if options.out is some(out) {
+    if saving.save(out.setting(), images) is some(name) {
+      lines.push("Left over from before: {name}")
+    }
+  } else {
+    io.save_or_print(none, add => add(images[0]))
+  }
+
+  lines
+}
+
+fn title(options: Options) -> Text {
+  "{options.size} mm inside, {options.thickness} mm sheet, {options.kerf} mm kerf"
 }
 
 fn report_error(exit_code: u8, message: Str) -> u8 {

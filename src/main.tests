@@ -1,5 +1,7 @@
 // These tests run the real main on a simulated machine.
-import server/scenarios { CommandResult, check_all_or_nothing, read_file, run_command }
+import server/scenarios {
+  CommandResult, check_all_or_nothing, check_concurrent, read_file, run_command, write_file,
+}
 
 fn with_tool(scene: fn()) {
   scenarios.run(main, autostart: false, files: [("old.svg", "an earlier drawing")], scene)
@@ -109,6 +111,11 @@ test "a wrong command line is refused" with scenarios {
     ("30x20x9 -t 3 -k 0 --copies 0", "--copies"),
     ("30x20x9 -t 3 -k 0 --copies 101", "--copies"),
     ("30x20x9 -t 3 -k 0 --copies 1.5", "--copies"),
+    ("30x20x9 -t 3 -k 0 --sheet 600", "two lengths"),
+    ("30x20x9 -t 3 -k 0 --sheet 600x400x3", "two lengths"),
+    ("30x20x9 -t 3 -k 0 --sheet 0x400", "above 0"),
+    ("30x20x9 -t 3 -k 0 --sheet 600x0", "above 0"),
+    ("30x20x9 -t 3 -k 0 --sheet 600x10000.001", "up to 10000"),
     ("30x20x9 -t 3 -k 3", "--kerf has to be less than --thickness"),
   )
 
@@ -128,4 +135,134 @@ test "a drawing that can't be saved is reported" with scenarios {
 
 test "whatever fails, a file holds the old drawing or the new one" with scenarios {
   with_tool(() => check_all_or_nothing("30x20x9 -t 3 -k 0 -o old.svg"))
+}
+
+const drawer = "400x280x50 -t 3 -k 0.15 --lid lift --columns 5 --rows 3 --sheet 600x400"
+
+test "a drawer tray takes four sheets along the grain, and three if it may turn" with scenarios {
+  with_tool(() => {
+    upright = run_command("{drawer} --keep-grain -o tray.svg")
+    expect upright.exit_code == 0 and upright.stdout == ""
+    expect upright.stderr.contains("Sheets: 4 of 600 x 400 mm.")
+    expect not upright.stderr.contains("Left over")
+    fourth = read_file("tray-4.svg") else panic("there's no fourth sheet")
+
+    turned = run_command("{drawer} -o tray.svg")
+    expect turned.exit_code == 0 and turned.stdout == ""
+    expect turned.stderr.ends_with("\nLeft over from before: tray-4.svg\n")
+    expect read_file("tray-4.svg") == fourth and read_file("tray.svg") is none
+    for number in 1..=3 {
+      expect read_file("tray-{number}.svg")?.contains("kerf, sheet {number} of 3</title>") == true
+    }
+  })
+}
+
+test "the sheets are no more than the workshop expects" with scenarios {
+  (arguments, total) = each(
+    ("120x80x30 --sheet 92.45x132.45", "Sheets: 3 of 92.45 x 132.45 mm."),
+    (
+      "120x80x40 --lid slide --columns 3 --rows 2 --copies 12 --sheet 600x400",
+      "Sheets: 4 of 600 x 400 mm.",
+    ),
+  )
+
+  with_tool(() => {
+    result = run_command("{arguments} -t 3 -k 0.15 -o tray.svg")
+    expect result.exit_code == 0 and result.stdout == "" and result.stderr.contains(total)
+  })
+}
+
+test "each sheet is listed after the sizes, and a test joint with no room is left out"
+    with scenarios {
+  with_tool(() => {
+    result = run_command("50x50x50 -t 3 -k 0.15 --lid closed --sheet 62.45x62.45 -o cube.svg")
+    expect result == CommandResult {
+      stderr: """
+        A  floor
+        B  front
+        C  back
+        D  left
+        E  right
+        F  top
+        Inside: 50 x 50 x 50 mm
+        Outside: 56 x 56 x 56 mm
+        Sheet 1: A
+        Sheet 2: B
+        Sheet 3: C
+        Sheet 4: D
+        Sheet 5: E
+        Sheet 6: F
+        Sheets: 6 of 62.45 x 62.45 mm. Engrave the blue lines, then cut the red.
+        No room for the test joint: use --test-only.
+
+        """,
+    }
+  })
+}
+
+test "a single sheet is printed, or saved with its number" with scenarios {
+  with_tool(() => {
+    command = "30x20x9 -t 3 -k 0.2 --copies 2 --sheet 300x200"
+    printed = run_command(command)
+    expect printed.exit_code == 0 and printed.stdout.contains(", sheet 1 of 1</title>")
+    expect printed.stderr.contains("\nSheet 1: A, A, B, B, C, C, D, D, E, E, test joint\n")
+    expect run_command("{command} -o box.svg") == CommandResult { stderr: printed.stderr }
+    expect run_command("{command} -o box").exit_code == 0
+    expect read_file("box-1.svg") == printed.stdout and read_file("box-1") == printed.stdout
+  })
+}
+
+test "several sheets can't be printed" with scenarios {
+  with_tool(() => {
+    expect run_command("300x200x100 -t 3 -k 0.15 --lid closed --sheet 600x400")
+      == refusal(2, "this takes 2 sheets: use -o to save a file for each")
+  })
+}
+
+test "a part that can't fit is named, and nothing is written" with scenarios {
+  with_tool(() => {
+    expect run_command("120x80x30 -t 3 -k 0.15 --sheet 132.449x92.45 -o tray.svg")
+      == refusal(1, "floor doesn't fit: this box needs a sheet of 132.45 x 92.45 mm")
+    expect run_command("30x40x90 -t 3 -k 0 --copies 2 --sheet 90x60 --keep-grain -o tray.svg")
+      == refusal(1, "front doesn't fit: this box needs a sheet of 52 x 99 mm")
+    expect read_file("tray-1.svg") is none
+  })
+}
+
+test "with --test-only, just the joint has to fit" with scenarios {
+  with_tool(() => {
+    expect run_command("300x200x90 -t 3 -k 0 --test-only --copies 9 --sheet 36x39").stderr == """
+      Sheet 1: test joint
+      Sheets: 1 of 36 x 39 mm. Engrave the blue lines, then cut the red.
+
+      """
+    expect run_command("300x200x90 -t 3 -k 0 --test-only --sheet 36x38.999 -o joint.svg")
+      == refusal(1, "the test joint doesn't fit on one sheet")
+  })
+}
+
+test "--keep-grain does nothing without --sheet" with scenarios {
+  with_tool(() => {
+    expect run_command("30x20x9 -t 3 -k 0 --keep-grain") == run_command("30x20x9 -t 3 -k 0")
+  })
+}
+
+test "a sheet that can't be written is named, and the others stay as they were" with scenarios {
+  with_tool(() => {
+    write_file("box-1.svg", "old\n")
+    write_file("box-2.svg/keep.txt", "a folder is in the way\n")
+    expect run_command("300x200x100 -t 3 -k 0.15 --lid closed --sheet 600x400 -o box.svg")
+      == refusal(3, "couldn't write the drawing: \"box-2.svg\": it's a folder")
+    expect read_file("box-1.svg") == "old\n"
+    expect read_file("box-2.svg/keep.txt") == "a folder is in the way\n"
+  })
+}
+
+test "two runs that save the same sheets at once don't mix them" with scenarios {
+  with_tool(
+    () => check_concurrent(
+      "30x20x9 -t 3 -k 0 --sheet 60x60 -o box.svg",
+      "30x20x10 -t 3 -k 0 --sheet 60x60 -o box.svg",
+    )
+  )
 }

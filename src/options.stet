@@ -4,6 +4,7 @@ import ./box { Lid, Request }
 import ./compartments { Layout }
 import ./drawing { Copies }
 import ./length { Length, Thickness, mm }
+import ./nesting { Stock }
 
 // Draws the panels of a finger-jointed box as SVG, for a laser cutter. Lengths are in millimetres.
 pub data Options {
@@ -15,9 +16,11 @@ pub data Options {
   rows: Compartments?,       // the same, from front to back
   divider_height: Measure?,  // how tall the dividers are (default: the inside height)
   finger: Measure?,          // the finger width to aim for (default: 10, or 3 thicknesses)
-  copies: Copies = 1,        // how many boxes to draw, from 1 to 100
+  sheet: SheetSize?,         // fit the pieces onto sheets of this size, such as 600x400
+  keep_grain: Bool,          // never turn a piece to fit it onto a sheet
+  copies: Copies = 1,        // how many boxes to draw
   test_only: Bool,           // draw just the test joint, to try the kerf
-  out: cli.File?,            // where to save the SVG (default: print it)
+  out: cli.File?,            // where to save the SVG, numbered for each sheet (default: print it)
 }
   where thickness.length >= mm / 10, "--thickness has to be at least 0.1",
     kerf.length < thickness.length,
@@ -32,6 +35,7 @@ pub Options is cli.Cli {
   rows as "-r --rows LAYOUT",
   divider_height as "--divider-height MM",
   finger as "--finger MM",
+  sheet as "--sheet WIDTHxHEIGHT",
   copies as "--copies N",
   out as "-o --out FILE"
 }
@@ -49,6 +53,11 @@ pub fn Options.request(self) -> Request {
     rows: @rows?.layout else [none],
     divider_height: @divider_height?.length,
   }
+}
+
+pub fn Options.stock(self) -> Stock? {
+  SheetSize { width, height } = try @sheet
+  Stock { width, height, may_turn: not @keep_grain }
 }
 
 pub data Measure { length: Length }
@@ -81,6 +90,22 @@ pub Inside is FromText {
       depth: try length.read(depth),
       height: try length.read(height),
     }
+  }
+}
+
+pub data SheetSize { width: Length, height: Length }
+
+pub SheetSize is Shown {
+  fn text(self) -> Text { "{length.show(@width)}x{length.show(@height)}" }
+}
+
+pub SheetSize is FromText {
+  misfit = "must be two lengths above 0 and up to 10000 millimetres, such as 600x400"
+
+  fn read(text: Str) -> SheetSize? {
+    [width, height] = text.split('x').list() else return none
+    size = SheetSize { width: try length.read(width), height: try length.read(height) }
+    if size.width > 0 and size.height > 0 { size } else { none }
   }
 }
 

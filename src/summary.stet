@@ -1,9 +1,10 @@
 // What someone at the bench needs beside the drawing.
 import ./box { Box }
 import ./compartments
-import ./drawing
+import ./drawing { Copies }
 import ./length { show }
 import ./lettering
+import ./nesting { Nest, Stock }
 import ./sheet { Sheet }
 import ./space { Axis }
 
@@ -24,8 +25,29 @@ pub fn of_box(box: Box) -> List<Text> {
 }
 
 pub fn of_sheet(sheet: Sheet) -> Text {
-  "Drawing: {listed([sheet.width, sheet.height], " x ")}. Engrave the blue lines, then cut the red."
+  "Drawing: {listed([sheet.width, sheet.height], " x ")}. {advice}"
 }
+
+// `part_count` includes the copies. The pieces that follow those are the test joint's.
+pub fn of_nests(nests: [Nest], stock: Stock, part_count: Size, copies: Copies) -> List<Text> {
+  var lines = List<Text>(), has_joint = false
+  for number, nest in nests {
+    parts = nest.indexes.filter(index => index < part_count).sorted()
+    var contents = parts.map(index => lettering.letter(index / copies))
+    if parts.size < nest.indexes.size {
+      contents.push("test joint")
+      has_joint = true
+    }
+
+    lines.push("Sheet {number + 1}: {contents.join(", ")}")
+  }
+
+  lines.push("Sheets: {nests.size} of {listed([stock.width, stock.height], " x ")}. {advice}")
+  if not has_joint { lines.push("No room for the test joint: use --test-only.") }
+  lines
+}
+
+const advice = "Engrave the blue lines, then cut the red."
 
 // With the lid on, and its handle if it has one.
 fn overall_size(box: Box) -> List<Int> {
