@@ -5,17 +5,17 @@ import ./main
 import ./workshop { Assembly, Bounds, Drawing, Drawn, Pose, micrometre }
 
 // In micrometres.
-type Gauge = Int where 100 <= it <= 9000
+pub type Gauge = Int where 100 <= it <= 9000
 
 // In hundredths of the thickness, so that every order is possible, and small enough to probe.
-type Share = Int where 0 <= it < 100
-type Extra = Int where 0 <= it <= 900
+pub type Share = Int where 0 <= it < 100
+pub type Extra = Int where 0 <= it <= 900
 
 // Which compartments the command has to work out. Those are all as large as the first.
-type Sizing = all_given | first_auto | ends_auto | counted
+pub type Sizing = all_given | first_auto | ends_auto | counted
 
 // The compartments along one side.
-data Side { first: Extra, second: Extra?, third: Extra?, sizing: Sizing }
+pub data Side { first: Extra, second: Extra?, third: Extra?, sizing: Sizing }
 
 fn Sizing.is_auto(self, index: Int, count: Int) -> Bool {
   match self {
@@ -26,9 +26,9 @@ fn Sizing.is_auto(self, index: Int, count: Int) -> Bool {
   }
 }
 
-type Style = open | closed | lift | slide
+pub type Style = open | closed | lift | slide
 
-data Order {
+pub data Order {
   lid: Style,
   gauge: Gauge,
   kerf_share: Share,
@@ -42,7 +42,7 @@ fn Order.scaled(self, hundredths: Int) -> Int { @gauge * hundredths / 100 * micr
 
 fn Order.thickness(self) -> Int { @scaled(100) }
 
-fn Order.kerf(self) -> Int { @scaled(@kerf_share) }
+pub fn Order.kerf(self) -> Int { @scaled(@kerf_share) }
 
 fn Order.compartments(self, axis: Int) -> List<Int> {
   Side { first, second, third, sizing } = @sides[axis]
@@ -67,12 +67,12 @@ fn Order.inside(self) -> [Int; 3] {
   [width, depth, @divider_top() + @scaled(@headroom else 0)]
 }
 
-fn typed(length: Int) -> Text {
+pub fn typed(length: Int) -> Text {
   micrometres = length / micrometre
   "{micrometres / 1000}.{(micrometres % 1000).zero_pad(3)}".without_trailing_zeros()
 }
 
-fn Order.command(self) -> Text {
+pub fn Order.command(self) -> Text {
   size = @inside().map(length => typed(length)).join("x")
   var command = "{size} -t {typed(@thickness())} -k {typed(@kerf())}"
   command += " --lid {@lid.name}"
@@ -346,7 +346,7 @@ test "copies differ only in their names, and share a page with one test joint" (
 }
 
 // Each part's name by its letter, from the list on standard error.
-fn listed_parts(stderr: Str) -> Map<Text, Text> {
+pub fn listed_parts(stderr: Str) -> Map<Text, Text> {
   var parts = Map<Text, Text>()
   for line in stderr.lines() {
     if line.cut_text("  ") is (letter, some(name)) { parts[letter] = name }

@@ -122,6 +122,11 @@ pub fn Drawn.at_origin(self) -> Drawn {
   @redrawn((x, y) => (x - left, y - top))
 }
 
+// The same after a quarter turn, one way or the other.
+pub fn Drawn.quarter_turns(self) -> List<Drawn> {
+  [@redrawn((x, y) => (-y, x)).at_origin(), @redrawn((x, y) => (y, -x)).at_origin()]
+}
+
 fn Drawn.redrawn(self, move: fn(Int, Int) -> (Int, Int)) -> Drawn {
   [cuts, engraving] = [@cuts, @engraving].map(paths => paths.map(path => path.map(line => {
     ((x1, y1), (x2, y2)) = (move(line.x1, line.y1), move(line.x2, line.y2))
