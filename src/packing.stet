@@ -14,7 +14,7 @@ pub fn pack(items: [Item], area: Rect, may_turn: Bool) -> List<Page> {
 
   // A turn that looked good at the time can cost a page later, so also start from no turns at all.
   upright = tightened(best_attempt(items, area, false), area, true, :snug)
-  if upright.size <= pages.size { upright } else { pages }
+  if upright.size < pages.size { upright } else { pages }
 }
 
 // Which items go first.
