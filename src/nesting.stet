@@ -1,6 +1,6 @@
 // Fits pieces onto the sheets that a laser takes.
 import ./length { Length, show }
-import ./outline { Rect }
+import ./outline { Rect, Spot }
 import ./packing
 import ./page { Item, Page, Shape, Slot }
 import ./piece { Piece }
@@ -83,5 +83,8 @@ fn drawn(page: Page, pieces: [Piece], stock: Stock) -> Nest {
 }
 
 fn placed(slot: Slot, piece: Piece) -> Placed {
-  Placed { piece: if slot.is_turned { piece.turned() } else { piece }, at: slot.at }
+  Placed {
+    piece: if slot.is_turned { piece.turned() } else { piece },
+    at: Spot { x: slot.left, y: slot.top },
+  }
 }

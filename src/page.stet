@@ -1,18 +1,18 @@
 // Rectangles that share an area, and the room that's left among them.
-import ./outline { Rect, Spot }
+import ./outline { Rect }
 import ./space { Span }
 
-pub data Shape { width: Int, height: Int } where width > 0, height > 0
+pub data Shape { width: Size, height: Size } where width > 0, height > 0
 
 // Something to place. The index says which it is.
 pub data Item { index: Size, shape: Shape }
 
-pub data Slot { item: Item, at: Spot, is_turned: Bool }
+pub data Slot { item: Item, left: Size, top: Size, is_turned: Bool }
 
 pub fn Slot.rect(self) -> Rect {
   Shape { width, height } = @item.shape
   (across, down) = if @is_turned { (height, width) } else { (width, height) }
-  Rect { x: Span(@at.x, @at.x + across), y: Span(@at.y, @at.y + down) }
+  Rect { x: Span(@left, @left + across), y: Span(@top, @top + down) }
 }
 
 // A slot at the top left of a gap.
@@ -20,14 +20,59 @@ pub data Opening { slot: Slot, gap: Rect }
 
 // The gaps are the largest empty rectangles. They overlap, so that no room is ever overlooked.
 pub type Page { pub readonly area: Rect, pub readonly slots: List<Slot>, gaps: List<Rect> }
+  claim every later, slot in @slots {
+    @area.encloses(slot.rect())
+      and every earlier in 0..later { slot.rect().is_clear_of(@slots[earlier].rect()) }
+  }
+
+  claim every rect: Rect {
+    if has_area(rect) { is_in_any(rect, @gaps) == @is_free(rect) }
+  }
+
+spec fn has_area(rect: Rect) -> Bool { rect.x.low < rect.x.high and rect.y.low < rect.y.high }
+
+spec fn is_in_any(rect: Rect, gaps: [Rect]) -> Bool {
+  any gap in gaps { gap.encloses(rect) }
+}
+
+pub spec fn Page.is_free(self, rect: Rect) -> Bool {
+  @area.encloses(rect) and every slot in @slots { rect.is_clear_of(slot.rect()) }
+}
+
+pub spec fn Shape.fills(self, rect: Rect, may_turn: Bool) -> Bool {
+  (across, down) = (rect.x.high - rect.x.low, rect.y.high - rect.y.low)
+  (across == @width and down == @height) or (may_turn and across == @height and down == @width)
+}
+
+// Whether there's nowhere at all to put a shape.
+pub spec fn Page.is_full_for(self, shape: Shape, may_turn: Bool) -> Bool {
+  every rect: Rect {
+    if shape.fills(rect, may_turn) { not @is_free(rect) }
+  }
+}
+
+pub spec fn Page.accepts(self, slot: Slot, item: Item, may_turn: Bool) -> Bool {
+  slot.item == item and (may_turn or not slot.is_turned) and @is_free(slot.rect())
+}
 
 pub fn Page.new(area: Rect) -> Page { Page { area, slots: [], gaps: [area] } }
 
 // The places for an item that are worth trying. There's one if it fits anywhere.
 pub fn Page.openings(self, item: Item, may_turn: Bool) -> List<Opening> {
+  claim every opening in result { @accepts(opening.slot, item, may_turn) }
+  claim if result.is_empty() { @is_full_for(item.shape, may_turn) }
+
   var openings = List<Opening>()
-  for gap in @gaps {
-    upright = Slot { item, at: Spot { x: gap.x.low, y: gap.y.low }, is_turned: false }
+  for index, gap in @gaps {
+    invariant if openings.is_empty() {
+      every rect: Rect {
+        every tried in 0..index {
+          not (item.shape.fills(rect, may_turn) and @gaps[tried].encloses(rect))
+        }
+      }
+    }
+
+    upright = Slot { item, left: gap.x.low, top: gap.y.low, is_turned: false }
     turned = Slot { ..upright, is_turned: true }
     if gap.encloses(upright.rect()) { openings.push(Opening { slot: upright, gap }) }
     if may_turn and gap.encloses(turned.rect()) { openings.push(Opening { slot: turned, gap }) }
@@ -36,14 +81,32 @@ pub fn Page.openings(self, item: Item, may_turn: Bool) -> List<Opening> {
   openings
 }
 
-// The slot has to be free.
 pub fn Page.add(edit self, slot: Slot) {
+  proved require @is_free(slot.rect())
+  claim @slots == old @slots + [slot] and @area == old @area
+  claim every shape: Shape {
+    every may_turn: Bool {
+      if (old self).is_full_for(shape, may_turn) { @is_full_for(shape, may_turn) }
+    }
+  }
+
   @gaps = gaps_around(slot.rect(), @gaps)
   @slots.push(slot)
 }
 
 // Adds both items, or neither if there's no room for the two together.
 pub fn Page.add_pair(edit self, a: Item, b: Item, may_turn: Bool) -> Bool {
+  claim if not result { self == old self }
+  claim if result {
+    count = (old @slots).size
+    @area == old @area
+      and @slots.size == count + 2
+      and @slots[..count] == old @slots
+      and ((@slots[count].item == a and @slots[count + 1].item == b)
+        or (@slots[count].item == b and @slots[count + 1].item == a))
+      and (may_turn or not (@slots[count].is_turned or @slots[count + 1].is_turned))
+  }
+
   // If they fit, one is above the other or to its left, and can move to the top left of its gap.
   for (first, second) in [(a, b), (b, a)] {
     for opening in @openings(first, may_turn) {
@@ -60,8 +123,29 @@ pub fn Page.add_pair(edit self, a: Item, b: Item, may_turn: Bool) -> Bool {
 }
 
 fn gaps_around(taken: Rect, gaps: [Rect]) -> List<Rect> {
+  claim every rect: Rect {
+    if has_area(rect) {
+      is_in_any(rect, result) == (is_in_any(rect, gaps) and rect.is_clear_of(taken))
+    }
+  }
+
   var left = gaps.filter(gap => gap.is_clear_of(taken))
-  for gap in gaps {
+  for index, gap in gaps {
+    invariant every rect: Rect {
+      if has_area(rect) and is_in_any(rect, left) {
+        is_in_any(rect, gaps) and rect.is_clear_of(taken)
+      }
+    }
+
+    invariant every rect: Rect {
+      every at, other in gaps {
+        is_done = at < index or other.is_clear_of(taken)
+        if is_done and has_area(rect) and other.encloses(rect) and rect.is_clear_of(taken) {
+          is_in_any(rect, left)
+        }
+      }
+    }
+
     if gap.is_clear_of(taken) { continue }
     keep_largest(edit left, Rect { ..gap, x: Span(gap.x.low, taken.x.low) })
     keep_largest(edit left, Rect { ..gap, x: Span(taken.x.high, gap.x.high) })
@@ -74,6 +158,12 @@ fn gaps_around(taken: Rect, gaps: [Rect]) -> List<Rect> {
 
 // Adds a gap, and leaves out any that's empty or inside another.
 fn keep_largest(edit gaps: List<Rect>, new: Rect) {
+  claim every rect: Rect {
+    if has_area(rect) {
+      is_in_any(rect, gaps) == (is_in_any(rect, old gaps) or new.encloses(rect))
+    }
+  }
+
   if new.x.high <= new.x.low or new.y.high <= new.y.low { return }
   if gaps.any(gap => gap.encloses(new)) { return }
   gaps.retain(gap => not new.encloses(gap))

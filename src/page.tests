@@ -14,7 +14,7 @@ pub fn free_slots(page: Page, item: Item, may_turn: Bool) -> List<Slot> {
   for x in page.area.x.low..page.area.x.high {
     for y in page.area.y.low..page.area.y.high {
       for is_turned in [false, true] {
-        slot = Slot { item, at: Spot { x, y }, is_turned }
+        slot = Slot { item, left: x, top: y, is_turned }
         is_free = slot.rect().x.high <= page.area.x.high
           and slot.rect().y.high <= page.area.y.high
           and not page.slots.any(other => other.rect().overlaps(slot.rect()))
@@ -64,12 +64,8 @@ test "a pair is added just if there's room for both, wherever the others lie" (
 test "rows of equal items leave few gaps to search" {
   var page = Page(Rect { x: Span(0, 1001), y: Span(0, 1001) })
   for index in 0..5050 {
-    at = Spot { x: index % 100 * 10, y: index / 100 * 10 }
-    page.add(Slot {
-      item: Item { index, shape: Shape { width: 10, height: 10 } },
-      at,
-      is_turned: false,
-    })
+    item = Item { index, shape: Shape { width: 10, height: 10 } }
+    page.add(Slot { item, left: index % 100 * 10, top: index / 100 * 10, is_turned: false })
   }
 
   expect page.gaps.size == 3
