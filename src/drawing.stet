@@ -26,16 +26,29 @@ pub type Copies = Int where 1 <= it <= 100
 
 // The pieces for several boxes, with all the copies of one part before those of the next.
 pub fn copied(take pieces: List<Piece>, copies: Copies) -> List<Piece> {
+  claim result.size == old pieces.size * copies
+  claim every index, piece in result { is_copy(piece, (old pieces)[index / copies]) }
+
   var all = List<Piece>()
-  for piece in take pieces {
+  for done, piece in take pieces {
+    invariant all.size == done * copies
+    invariant every index, other in all { is_copy(other, (old pieces)[index / copies]) }
+
     first = all.size
     all.push(piece)
-    for number in 2..=copies {
+    for number in 2..copies + 1 {
+      invariant all.size == first + number - 1
+      invariant every index, other in all { is_copy(other, (old pieces)[index / copies]) }
+
       all.push(Piece { ..all[first], name: "{all[first].name}-copy-{number}" })
     }
   }
 
   all
+}
+
+spec fn is_copy(piece: Piece, original: Piece) -> Bool {
+  piece == Piece { ..original, name: piece.name }
 }
 
 fn piece_for(box: Box, part: Part, kerf: Length) -> Piece {

@@ -29,16 +29,31 @@ pub fn Misfit.message(self) -> Text {
 pub fn nest(take parts: List<Piece>, joint: [Piece], stock: Stock, kerf: Length) -> List<Nest> {
   require joint.size == 2
 
+  // Each part is on the sheets exactly once, as it was drawn or with a quarter turn.
+  claim if succeeds {
+    every index in 0..old parts.size { result.sum(nest => nest.indexes.count_of(index)) == 1 }
+  }
+
+  claim if succeeds {
+    every nest in result { nest.shows(old parts + joint, stock.may_turn) }
+  }
+
+  // No sheet is empty. Cuts have 3 mm and a kerf between them and any other piece's, or the edge.
+  claim if succeeds {
+    every nest in result { is_well_spaced(nest.sheet, stock, 3000 + kerf) }
+  }
+
+  // A box is refused just if one of its parts is too large.
+  claim if old parts.size > 0 {
+    fails == any piece in old parts { not stock.takes(piece, 3000 + kerf) }
+  }
+
   // Each piece takes the waste on its right and below it along, so items may touch.
   spacing = sheet.spacing_for(kerf)
   area = Rect { x: Span(spacing, stock.width), y: Span(spacing, stock.height) }
   count = parts.size
   pieces = parts + joint
-  items = List.filled_by(pieces.size, index => Item {
-    index,
-    shape: Shape { width: pieces[index].width + spacing, height: pieces[index].height + spacing },
-  })
-
+  items = List.filled_by(pieces.size, index => item_for(index, pieces[index], spacing))
   if items[..count].find_where(item => not packing.fits(item, area, stock.may_turn)) is some(at) {
     (width, height) = smallest_sheet(pieces[..count], stock.may_turn, spacing)
     fail Misfit.part(pieces[at].name, width, height)
@@ -48,7 +63,76 @@ pub fn nest(take parts: List<Piece>, joint: [Piece], stock: Stock, kerf: Length)
   if count == 0 { pages.push(Page(area)) }
   has_joint = add_to_first(edit pages, items[count], items[count + 1], stock.may_turn)
   if count == 0 and not has_joint { fail Misfit.test_joint }
-  pages.map(page => drawn(page, pieces, stock))
+  prove every page in pages { is_layout(page, pieces, stock, spacing) }
+  prove every index in 0..count { packing.times_placed(items[index], pages) == 1 } by {
+    prove items[..count].count_of(items[index]) == 1
+  }
+
+  nests = pages.map(page => drawn(page, pieces, stock))
+  prove every index in 0..count { nests.sum(nest => nest.indexes.count_of(index)) == 1 } by {
+    prove every number, page in pages {
+      nests[number].indexes.count_of(index) == page.slots.count(slot => slot.item == items[index])
+    }
+
+    counts_agree(nests, pages, items[index])
+  }
+
+  nests
+}
+
+fn item_for(index: Size, piece: Piece, spacing: Int) -> Item {
+  Item { index, shape: Shape { width: piece.width + spacing, height: piece.height + spacing } }
+}
+
+// Whether a page is the sheet inside its top and left margins, and its items stand for pieces.
+spec fn is_layout(page: Page, pieces: [Piece], stock: Stock, spacing: Int) -> Bool {
+  Rect { x, y } = page.area
+  x.low == spacing
+    and x.high == stock.width
+    and y.low == spacing
+    and y.high == stock.height
+    and page.slots.size > 0
+    and every slot in page.slots {
+      Item { index, shape } = slot.item
+      index < pieces.size
+        and shape.width == pieces[index].width + spacing
+        and shape.height == pieces[index].height + spacing
+        and (stock.may_turn or not slot.is_turned)
+    }
+}
+
+proof fn counts_agree(nests: [Nest], pages: [Page], item: Item) {
+  require nests.size == pages.size
+  require every number, page in pages {
+    nests[number].indexes.count_of(item.index) == page.slots.count(slot => slot.item == item)
+  }
+
+  claim nests.sum(nest => nest.indexes.count_of(item.index)) == packing.times_placed(item, pages)
+
+  if pages.size > 0 {
+    counts_agree(nests[..nests.size - 1], pages[..pages.size - 1], item)
+  }
+}
+
+spec fn Nest.shows(self, pieces: [Piece], may_turn: Bool) -> Bool {
+  @indexes.size == @sheet.pieces.size and every at, index in @indexes {
+    piece = @sheet.pieces[at].piece
+    index < pieces.size
+      and (piece == pieces[index] or (may_turn and piece.is_turned_from(pieces[index])))
+  }
+}
+
+spec fn is_well_spaced(drawn: Sheet, stock: Stock, clearance: Int) -> Bool {
+  drawn.width == stock.width
+    and drawn.height == stock.height
+    and drawn.pieces.size > 0
+    and sheet.are_apart(drawn.pieces, clearance)
+    and every placed in drawn.pieces { drawn.holds(placed, clearance) }
+}
+
+spec fn Stock.takes(self, piece: Piece, clearance: Int) -> Bool {
+  (width, height) = (piece.width + 2 * clearance, piece.height + 2 * clearance)
+  (width <= @width and height <= @height) or (@may_turn and height <= @width and width <= @height)
 }
 
 // The width and height that would take each piece. If they may turn, the longer side is the width.
@@ -64,7 +148,30 @@ fn smallest_sheet(pieces: [Piece], may_turn: Bool, spacing: Int) -> (Int, Int) {
 }
 
 fn add_to_first(edit pages: List<Page>, a: Item, b: Item, may_turn: Bool) -> Bool {
+  claim pages.size == old pages.size
+  claim every number, page in pages {
+    before = (old pages)[number]
+    page.area == before.area
+      and page.slots.size >= before.slots.size
+      and every at, slot in page.slots {
+        if at < before.slots.size {
+          slot == before.slots[at]
+        } else {
+          (slot.item == a or slot.item == b) and (may_turn or not slot.is_turned)
+        }
+      }
+  }
+
+  claim if result { pages.any(page => page.slots.size > 0) }
+  claim every item: Item {
+    if item != a and item != b {
+      packing.times_placed(item, pages) == packing.times_placed(item, old pages)
+    }
+  }
+
   for number in 0..pages.size {
+    invariant pages == old pages
+
     if pages[number].add_pair(a, b, may_turn) { return true }
   }
 
@@ -72,6 +179,13 @@ fn add_to_first(edit pages: List<Page>, a: Item, b: Item, may_turn: Bool) -> Boo
 }
 
 fn drawn(page: Page, pieces: [Piece], stock: Stock) -> Nest {
+  claim result.indexes == page.slots.map(slot => slot.item.index)
+  claim every spacing: Int {
+    if is_layout(page, pieces, stock, spacing) {
+      result.shows(pieces, stock.may_turn) and is_well_spaced(result.sheet, stock, spacing)
+    }
+  }
+
   Nest {
     sheet: Sheet {
       width: stock.width,

@@ -4,7 +4,9 @@ import ./outline { Rect }
 import ./page { Item, Opening, Page, Shape, Slot }
 
 pub fn fits(item: Item, area: Rect, may_turn: Bool) -> Bool {
-  not Page(area).openings(item, may_turn).is_empty()
+  Shape { width, height } = item.shape
+  (across, down) = (area.x.length(), area.y.length())
+  (width <= across and height <= down) or (may_turn and height <= across and width <= down)
 }
 
 // How many times an item has been placed.
@@ -41,6 +43,9 @@ spec fn is_packing(pages: [Page], items: [Item], area: Rect, may_turn: Bool) -> 
 // Each item has to fit on an empty page.
 pub fn pack(items: [Item], area: Rect, may_turn: Bool) -> List<Page> {
   claim is_packing(result, items, area, may_turn)
+  claim every page in result {
+    every slot in page.slots { items.has(slot.item) }
+  }
 
   pages = best_attempt(items, area, may_turn)
   if not may_turn or not items.all(item => fits(item, area, false)) { return pages }

@@ -84,6 +84,11 @@ pub fn Piece.new(
 
 // The same piece, after a quarter turn clockwise.
 pub fn Piece.turned(self) -> Piece {
+  claim result.is_turned_from(self)
+  claim if outline.stay_within(@cuts, @width, @height) {
+    outline.stay_within(result.cuts, result.width, result.height)
+  }
+
   Piece {
     name: @name,
     width: @height,
@@ -95,4 +100,22 @@ pub fn Piece.turned(self) -> Piece {
 
 fn turned_lines(lines: [List<Spot>], height: Size) -> List<List<Spot>> {
   lines.map(line => line.map(spot => Spot { x: height - spot.y, y: spot.x }))
+}
+
+// Whether it has the same lines in the same order, all given one quarter turn. Distances from the
+// original's left are now from the top, and those from its top are now from the right.
+pub spec fn Piece.is_turned_from(self, original: Piece) -> Bool {
+  @name == original.name
+    and @width == original.height
+    and @height == original.width
+    and are_turned(@cuts, original.cuts, @width)
+    and are_turned(@engraving, original.engraving, @width)
+}
+
+spec fn are_turned(lines: [List<Spot>], originals: [List<Spot>], width: Int) -> Bool {
+  lines.size == originals.size and every index, line in lines {
+    line.size == originals[index].size and every at, spot in line {
+      spot.y == originals[index][at].x and width - spot.x == originals[index][at].y
+    }
+  }
 }

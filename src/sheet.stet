@@ -67,14 +67,14 @@ pub fn arrange(take pieces: List<Piece>, kerf: Length) -> Sheet {
   sheet
 }
 
-spec fn Sheet.holds(self, placed: Placed, clearance: Int) -> Bool {
+pub spec fn Sheet.holds(self, placed: Placed, clearance: Int) -> Bool {
   clearance <= placed.at.x
     and placed.at.x + placed.piece.width + clearance <= @width
     and clearance <= placed.at.y
     and placed.at.y + placed.piece.height + clearance <= @height
 }
 
-spec fn are_apart(pieces: [Placed], clearance: Int) -> Bool {
+pub spec fn are_apart(pieces: [Placed], clearance: Int) -> Bool {
   every later, a in pieces {
     every earlier in 0..later {
       b = pieces[earlier]
