@@ -18,3 +18,17 @@ expect_cuts 997 1000x1000x50 -t 3 -k 0.15 -c 100 -r 100
 
 # Letters among 499 holes for each end of 499 dividers. Five panels and the test joint too.
 expect_cuts 498508 1000x100x100 -t 0.1 -k 0.05 --finger 0 -c 500
+
+expect_groups() {
+  expected=$1
+  shift
+  rm -f box-*.svg
+  timeout 60 "$PROGRAM" "$@" -o box.svg 2> err || { echo "$*: exit code $?"; cat err; exit 1; }
+  groups=$(cat box-*.svg | grep -c '<g id=')
+  [ "$groups" = "$expected" ] || { echo "$*: expected $expected groups, but got $groups"; exit 1; }
+}
+
+# A hundred copies of 1,004 parts. They go on the largest sheet with the test joint, and then on
+# over a thousand small ones without it.
+expect_groups 100402 300x1x0.5 -t 0.1 -k 0.05 -c 1000 --copies 100 --sheet 10000x10000
+expect_groups 100400 300x1x0.5 -t 0.1 -k 0.05 -c 1000 --copies 100 --sheet 310x8
