@@ -47,4 +47,4 @@ These are the answers that the program gives until the owner says otherwise.
 - If a part can't fit on an empty sheet, the first such is named, with the smallest sheet that would take every part. The longer side comes first, or with `--keep-grain` the width. With `--test-only`, only the joint has to fit.
 - `-o` replaces an existing file, all or nothing. A refused box leaves it alone.
 - With `--sheet`, the number goes before a final `.svg` in lower case, or else at the end of the name. If one sheet can't be written, every file is left as it was. A file with the next number is left alone, and reported.
-- Sheets are prepared in a hidden folder beside them, `.fingerbox-saving`. If a run is killed and leaves it behind, the next one removes it. Runs that save sheets in the same folder take turns.
+- Sheets are prepared in a hidden folder beside them, `.fingerbox-saving`. If a run is killed, or the disk fails again while the old sheets are being put back, it's left behind with them in it, and the next run removes it. Runs that save sheets in the same folder take turns.
