@@ -44,6 +44,8 @@ fn main() -> u8 {
 
 // Prints or saves the drawing, and returns what there is to say about it.
 fn draw(box: Box, options: Options) -> List<Text> {
+  proved require options.kerf.length < box.request.thickness
+
   kerf = options.kerf.length
   one_box = if options.test_only { List<Piece>() } else { drawing.pieces(box, kerf) }
   parts = drawing.copied(one_box, options.copies)
