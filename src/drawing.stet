@@ -37,9 +37,6 @@ pub fn copied(take pieces: List<Piece>, copies: Copies) -> List<Piece> {
     first = all.size
     all.push(piece)
     for number in 2..copies + 1 {
-      invariant all.size == first + number - 1
-      invariant every index, other in all { is_copy(other, (old pieces)[index / copies]) }
-
       all.push(Piece { ..all[first], name: "{all[first].name}-copy-{number}" })
     }
   }

@@ -64,16 +64,10 @@ pub fn nest(take parts: List<Piece>, joint: [Piece], stock: Stock, kerf: Length)
   has_joint = add_to_first(edit pages, items[count], items[count + 1], stock.may_turn)
   if count == 0 and not has_joint { fail Misfit.test_joint }
   prove every page in pages { is_layout(page, pieces, stock, spacing) }
-  prove every index in 0..count { packing.times_placed(items[index], pages) == 1 } by {
-    prove items[..count].count_of(items[index]) == 1
-  }
+  prove every index in 0..count { packing.times_placed(items[index], pages) == 1 }
 
   nests = pages.map(page => drawn(page, pieces, stock))
   prove every index in 0..count { nests.sum(nest => nest.indexes.count_of(index)) == 1 } by {
-    prove every number, page in pages {
-      nests[number].indexes.count_of(index) == page.slots.count(slot => slot.item == items[index])
-    }
-
     counts_agree(nests, pages, items[index])
   }
 

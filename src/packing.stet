@@ -101,12 +101,8 @@ fn best_attempt(items: [Item], area: Rect, may_turn: Bool) -> List<Page> {
 
   var best: List<Page>? = none
   for order in Order.all {
-    invariant if best is some(pages) { is_packing(pages, items, area, may_turn) }
-
     sorted = items.sorted_by(item => order.rank(item.shape))
     for aim in Aim.all {
-      invariant if best is some(pages) { is_packing(pages, items, area, may_turn) }
-
       pages = tightened(one_on_each(sorted, area, may_turn, aim), area, may_turn, aim)
       if best is none or (best is some(fewest) and pages.size < fewest.size) { best = pages }
     }
@@ -120,9 +116,8 @@ fn one_on_each(items: [Item], area: Rect, may_turn: Bool, aim: Aim) -> List<Page
   claim every item: Item { times_placed(item, result) == items.count_of(item) }
 
   var pages = List<Page>()
-  for index, item in items {
+  for item in items {
     invariant are_in_use(pages, area, may_turn)
-    invariant every other: Item { times_placed(other, pages) == items[..index].count_of(other) }
 
     var page = Page(area)
     page.add(aim.choose(page, item, may_turn) else panic("each item fits on an empty page"))
@@ -144,17 +139,11 @@ fn tightened(draft: [Page], area: Rect, may_turn: Bool, aim: Aim) -> List<Page> 
   // Pages only get fuller, so those that had no room for a shape needn't be tried for it again.
   var full_pages = Map<Shape, Size>()
   for number, drafted in draft {
-    invariant are_in_use(pages, area, may_turn) and are_tight(pages, may_turn)
-    invariant pages.size <= number
     invariant every shape, full in full_pages { are_full_for(pages, full, shape, may_turn) }
-    invariant every item: Item {
-      times_placed(item, pages) == times_placed(item, draft[..number])
-    }
 
     var kept = Page(area)
     for index, slot in drafted.slots {
       invariant are_in_use(pages, area, may_turn) and are_tight(pages, may_turn)
-      invariant pages.size <= number and kept.area == area
       invariant every shape, full in full_pages { are_full_for(pages, full, shape, may_turn) }
       invariant every other in kept.slots {
         (may_turn or not other.is_turned)
@@ -164,6 +153,7 @@ fn tightened(draft: [Page], area: Rect, may_turn: Bool, aim: Aim) -> List<Page> 
           }
       }
 
+      // Each item so far has either moved to an earlier page or stayed on this one.
       invariant every item: Item {
         times_placed(item, pages) + kept.slots.count(other => other.item == item)
           == times_placed(item, draft[..number])
