@@ -2,8 +2,8 @@
 
 ## Open questions
 These are the answers that the program gives until the owner says otherwise.
-- **What if a run is killed, or the power fails, while sheets are being replaced?** Several files can't change in one step, so some may be missing. Those that are there are all old or all new, and running the command again completes the set.
-- **What if a sheet's name is a symbolic link?** It counts as a file that can't be written, as a folder or a read-only file does. The alternative is to follow it, as `-o` does without `--sheet`, but sheets in different folders can't safely be replaced together.
+- **What if a notch meets the joint between a divider and the front?** The ticket's range allows that, but it would take away a finger or open up a tab's hole, against rules 1 and 3, and only the front may change. So it's refused with exit 1, as `120x80x40 --columns 2 --notch 24x10` is. A notch may pass over a divider that's low enough. The alternative is to let it shorten the top finger as far as one thickness, or to cut the divider down too.
+- **How near may a notch come to a divider's holes?** One thickness, as with the side walls and the floor. Any nearer is refused in the same way, since it leaves only a sliver to hold the tab.
 
 ## What must always hold
 1. Every finger has exactly one matching gap, so no two panels claim the same spot, and no joint has a hole in it.
@@ -17,6 +17,8 @@ These are the answers that the program gives until the owner says otherwise.
 9. The sheets together hold every part exactly once for each copy, wholly on its sheet and clear of the others.
 10. Turned or not, each piece comes off the laser just as it does without `--sheet`, letters included.
 11. Old and new sheets never mix.
+12. The finished notch is the size that I asked for, in the middle of the front.
+13. A notch changes only the front.
 
 ## Other rules
 - Dividers make a grid. Each runs from wall to wall, so there are no L-shaped or merged compartments.
@@ -29,14 +31,17 @@ These are the answers that the program gives until the owner says otherwise.
 - No compartment may be narrower than the sheet is thick. Sizes without an `auto` have to add up to the inside exactly, with the dividers.
 - Compartments that are `auto` are equal to within a micrometre.
 - `--divider-height` is ignored if there are no dividers.
-- `--test-only` still needs the size of a box that can be made.
+- `--test-only` still needs the size of a box that can be made, and any notch has to suit that box.
 - A single number after `--columns` or `--rows` is a count, and never a size.
 - Dividers have tabs in the walls, and none in the floor. Those between columns are slotted from above, and those between rows from below.
 - A lift-off lid is a cover with a plug under it. The walls are a thickness taller, to hold the plug above the inside height.
 - A sliding lid pulls out at the front by a handle, which sticks out three thicknesses. It runs in a slot through each side, under a rail that's three thicknesses tall.
 - The plug, on each side, and the sliding lid have a tenth of a thickness of play. Joints have none.
+- A notch is measured down from the front's own top edge. If it can't be centred exactly, it's half a micrometre to the left.
+- A notch is refused only after every other reason for exit 1, including a part that doesn't fit the sheet. It's refused before `-o` is asked for.
 - Letters run from A to Z and then AA, starting with the floor, the front, the back, the left and the right. They shrink to fit a crowded piece, and so that only a divider's own letter, or the framed one, is in line with its holes or its slot.
 - Letters have no smallest size, and a panel's all shrink together.
+- The front's letters stay as they are unless the notch is in the way of one. Then they're placed afresh, and the framed one may go beside the notch or under it.
 - Inside corners aren't relieved, so a round beam leaves a fillet of half a kerf in each.
 - All lines are 0.1 mm wide, and only their colour tells cuts from engraving.
 - Cut lines stay 3 mm and a kerf from other pieces' and from the edge. Exactly that much is enough.
@@ -47,4 +52,6 @@ These are the answers that the program gives until the owner says otherwise.
 - If a part can't fit on an empty sheet, the first such is named, with the smallest sheet that would take every part. The longer side comes first, or with `--keep-grain` the width. With `--test-only`, only the joint has to fit.
 - `-o` replaces an existing file, all or nothing. A refused box leaves it alone.
 - With `--sheet`, the number goes before a final `.svg` in lower case, or else at the end of the name. If one sheet can't be written, every file is left as it was. A file with the next number is left alone, and reported.
+- A sheet's name that's a symbolic link counts as a file that can't be written, as a folder or a read-only file does. Without `--sheet`, `-o` follows links.
+- If a run is killed, or the power fails, while sheets are being replaced, some may be missing. Those that are there are all old or all new, and running the command again completes the set.
 - Sheets are prepared in a hidden folder beside them, `.fingerbox-saving`. If a run is killed, or the disk fails again while the old sheets are being put back, it's left behind with them in it, and the next run removes it. Runs that save sheets in the same folder take turns.
