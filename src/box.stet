@@ -1,6 +1,6 @@
 // Turns a request into panels. Every panel starts as a blank that reaches the outside of the box,
 // and wherever two blanks overlap, a seam shares the overlap out.
-part guarantees, fitting, one_piece, cuttable
+part notch, guarantees, fitting, one_piece, cuttable
 
 import ./compartments { Layout, Misfit, are_spaced, follow, share_equally }
 import ./fingers { EdgeLength, Fingers }
@@ -49,6 +49,8 @@ pub type Refusal =
   | columns(Misfit)
   | rows(Misfit)
   | dividers_too_tall
+  | no_edge_for_notch
+  | notch_out_of_range(smallest: Notch, largest: Notch)
 
 pub fn Refusal.message(self) -> Text {
   match self {
@@ -59,6 +61,8 @@ pub fn Refusal.message(self) -> Text {
     :columns(misfit) => "the columns {misfit.message()}"
     :rows(misfit) => "the rows {misfit.message()}"
     :dividers_too_tall => "the dividers can't be taller than the inside of the box"
+    :no_edge_for_notch => "a closed box has no edge for a notch"
+    :notch_out_of_range(smallest, largest) => "the notch has to be from {smallest} to {largest} mm"
   }
 }
 
@@ -66,6 +70,7 @@ pub type Box {
   pub readonly request: Request,
   pub readonly column_dividers: List<Length>,
   pub readonly row_dividers: List<Length>,
+  pub readonly notch: Notch? = none,
   divider_height: Length,
   along_width: Fingers,
   along_depth: Fingers,
@@ -254,13 +259,14 @@ pub fn Box.blank(self, part: Part) -> Block {
   }
 }
 
-// Only a sliding lid and its slots need more cut away than their joints' gaps.
+// Only a notched front, a sliding lid and its slots need more cut away than their joints' gaps.
 fn Box.cutouts(self, part: Part) -> List<Block> {
   Request { width, depth, thickness, .. } = @request
   blank = @blank(part)
   play = @request.play()
   slot_end = @request.slot_end()
   match part {
+    :front if @notch is some(notch) => [@cutout_for(notch)]
     :left | :right if @request.lid == :slide => [
       Block { ..blank, y: Span(blank.y.low, slot_end), z: @request.slot() },
     ]

@@ -89,3 +89,28 @@ test "a sliding lid runs over the front, and under a rail in each side" {
   expect owners(box, -1, 13, 13) == [:left]
   expect owners(box, -1, 14, 9) == [:left]
 }
+
+test "a notch is cut down from the middle of the front's own top edge" {
+  (lid, top) = each((Lid.open, 9), (Lid.lift, 12), (Lid.slide, 9))
+  box = Box(Request { ..tray, lid }).with_notch(Notch { width: 10_000, depth: 4000 })
+  expect owners(box, each(10, 19), -1, each(top - 4, top - 1)).is_empty()
+  expect owners(box, each(9, 20), -1, top - 1) == [:front]
+  expect owners(box, 15, -1, top - 5) == [:front]
+  expect owners(box, 15, 20, top - 1) == [:back]
+}
+
+test "a notch is at least a thickness each way, and that far from the sides and the floor" {
+  (lid, deepest) = each((Lid.open, 6000), (Lid.lift, 9000), (Lid.slide, 6000))
+  box = Box(Request { ..tray, lid })
+  smallest = Notch { width: 3000, depth: 3000 }
+  largest = Notch { width: 24_000, depth: deepest }
+  for notch in [smallest, largest] { expect box.with_notch(notch).notch == notch }
+  for (width, depth) in [(2999, 3000), (3000, 2999), (24_001, 3000), (3000, deepest + 1)] {
+    expect box.with_notch(Notch { width, depth }) fails :notch_out_of_range(smallest, largest)
+  }
+}
+
+test "a closed box takes no notch of any size" {
+  notch = Notch { width: each(1, 10_000, 99_000), depth: 4000 }
+  expect Box(Request { ..tray, lid: :closed }).with_notch(notch) fails :no_edge_for_notch
+}

@@ -1,0 +1,28 @@
+// A thumb notch, which is cut down from the middle of the front's top edge.
+part of box
+
+pub data Notch { width: EdgeLength, depth: EdgeLength }
+
+pub Notch is Shown {
+  fn text(self) -> Text { "{length.show(@width)} x {length.show(@depth)}" }
+}
+
+pub fn Box.with_notch(self, notch: Notch) -> Box {
+  Request { width, thickness, lid, .. } = @request
+  if lid == :closed { fail Refusal.no_edge_for_notch }
+
+  smallest = Notch { width: thickness, depth: thickness }
+  largest = Notch { width: width - 2 * thickness, depth: @request.front_edge() - thickness }
+  is_in_range = smallest.width <= notch.width <= largest.width
+    and smallest.depth <= notch.depth <= largest.depth
+  if not is_in_range { fail Refusal.notch_out_of_range(smallest, largest) }
+
+  Box { ..self, notch }
+}
+
+fn Box.cutout_for(self, notch: Notch) -> Block {
+  front = @blank(:front)
+  left = (@request.width - notch.width) / 2
+  top = front.z.high
+  Block { ..front, x: Span(left, left + notch.width), z: Span(top - notch.depth, top) }
+}
