@@ -51,6 +51,7 @@ pub type Refusal =
   | dividers_too_tall
   | no_edge_for_notch
   | notch_out_of_range(smallest: Notch, largest: Notch)
+  | notch_spoils_joint(divider: Length)
 
 pub fn Refusal.message(self) -> Text {
   match self {
@@ -63,6 +64,10 @@ pub fn Refusal.message(self) -> Text {
     :dividers_too_tall => "the dividers can't be taller than the inside of the box"
     :no_edge_for_notch => "a closed box has no edge for a notch"
     :notch_out_of_range(smallest, largest) => "the notch has to be from {smallest} to {largest} mm"
+    :notch_spoils_joint(at) => {
+      "the notch would spoil the joint with the divider at {length.show(at)} mm: "
+        + "make the notch smaller, or move or lower the divider"
+    }
   }
 }
 

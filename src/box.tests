@@ -114,3 +114,33 @@ test "a closed box takes no notch of any size" {
   notch = Notch { width: each(1, 10_000, 99_000), depth: 4000 }
   expect Box(Request { ..tray, lid: :closed }).with_notch(notch) fails :no_edge_for_notch
 }
+
+// Its dividers have five fingers of 8 mm, so the highest holes end 8 mm below the rim.
+const card_tray = Request { ..tray, width: 120_000, depth: 80_000, height: 40_000 }
+
+test "a notch may pass over a divider, but takes nothing from its joint" {
+  (lid, divider_height, depth) =
+    each((Lid.open, 30_000, 10_000), (Lid.slide, 30_000, 10_000), (Lid.lift, 40_000, 3000))
+
+  box = Box(Request { ..card_tray, lid, columns: [none, none], divider_height })
+  notch = Notch { width: 24_000, depth }
+  expect box.with_notch(notch).notch == notch
+  expect box.with_notch(Notch { ..notch, depth: depth + 1 }) fails :notch_spoils_joint(58_500)
+}
+
+test "a notch beside a divider keeps a thickness from its holes" {
+  at = each(38_000, 79_000)
+  box = Box(Request { ..card_tray, columns: [at, none] })
+  for (width, depth) in [(32_000, 37_000), (38_000, 5000)] {
+    expect box.with_notch(Notch { width, depth }).notch is not none
+  }
+
+  for (width, depth) in [(32_002, 37_000), (32_002, 5001), (38_000, 8000), (38_002, 3000)] {
+    expect box.with_notch(Notch { width, depth }) fails :notch_spoils_joint(at)
+  }
+}
+
+test "dividers between rows are never in a notch's way" {
+  notch = Notch { width: 114_000, depth: 37_000 }
+  expect Box(Request { ..card_tray, rows: [3000, none] }).with_notch(notch).notch == notch
+}

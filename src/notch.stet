@@ -17,6 +17,10 @@ pub fn Box.with_notch(self, notch: Notch) -> Box {
     and smallest.depth <= notch.depth <= largest.depth
   if not is_in_range { fail Refusal.notch_out_of_range(smallest, largest) }
 
+  if @column_dividers.first_where(at => @spoils_joint(notch, at)) is some(at) {
+    fail Refusal.notch_spoils_joint(at)
+  }
+
   Box { ..self, notch }
 }
 
@@ -25,4 +29,15 @@ fn Box.cutout_for(self, notch: Notch) -> Block {
   left = (@request.width - notch.width) / 2
   top = front.z.high
   Block { ..front, x: Span(left, left + notch.width), z: Span(top - notch.depth, top) }
+}
+
+// Whether a notch cuts into the front's fingers for a column divider, or leaves less than a
+// thickness round the holes for its tabs.
+fn Box.spoils_joint(self, notch: Notch, divider: Length) -> Bool {
+  thickness = @request.thickness
+  cutout = @cutout_for(notch)
+  seam = @blank(:column_divider(divider))
+  top_finger = @up_dividers.span(@up_dividers.count - 1, seam.z)
+  (cutout.x.overlaps(seam.x) and cutout.z.low < top_finger.high)
+    or (cutout.x.overlaps(seam.x.inset(-thickness)) and cutout.z.low < top_finger.low + thickness)
 }
