@@ -41,7 +41,7 @@ These are the answers that the program gives until the owner says otherwise.
 - A notch is refused only after every other reason for exit 1, including a part that doesn't fit the sheet. It's refused before `-o` is asked for.
 - Letters run from A to Z and then AA, starting with the floor, the front, the back, the left and the right. They shrink to fit a crowded piece, and so that only a divider's own letter, or the framed one, is in line with its holes or its slot.
 - Letters have no smallest size, and a panel's all shrink together.
-- The front's letters stay as they are unless the notch is in the way of one. Then they're placed afresh, and the framed one may go beside the notch or under it.
+- The front's letters stay as they are unless the notch is in the way of one. Then they're placed afresh, and the framed one and the floor's may go beside the notch or under it.
 - Inside corners aren't relieved, so a round beam leaves a fillet of half a kerf in each.
 - All lines are 0.1 mm wide, and only their colour tells cuts from engraving.
 - Cut lines stay 3 mm and a kerf from other pieces' and from the edge. Exactly that much is enough.

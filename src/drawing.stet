@@ -110,7 +110,16 @@ fn letters(box: Box, part: Part) -> List<Label> {
     sites: sites_in(bays, field, field.y.middle()).map(site => Site { ..site, room: field.x }),
   })
 
-  labels.place(wishes, field, side.gaps(panel))
+  gaps = side.gaps(panel)
+  if part == :front and panel.cutouts is [cutout] {
+    // The letters only move if the notch is in their way.
+    notch = side.flatten(panel, cutout)
+    usual = labels.place(wishes, field, gaps.filter(gap => gap != notch))
+    if not usual.any(label => label.area.overlaps(notch)) { return usual }
+    add_sites_around(notch, edit wishes, bays, field)
+  }
+
+  labels.place(wishes, field, gaps)
 }
 
 // Each stretch of a panel that's between two upright seams, from left to right.
@@ -126,6 +135,18 @@ fn bays(panel: Panel, side: View, field: Rect) -> List<Span> {
 fn sites_in(bays: [Span], field: Rect, y: Int) -> List<Site> {
   sites = bays.map(bay => Site { spot: Spot { x: bay.middle(), y }, room: bay })
   sites.sorted_by(site => (site.spot.x - field.x.middle()).abs())
+}
+
+// The first wish is for the floor's letter, and the last for the front's own. Both may go beside
+// the notch. The front's may also go under it, to one side of the floor's.
+fn add_sites_around(notch: Rect, edit wishes: [Wish], bays: [Span], field: Rect) {
+  beside = outline.subtract(bays, [notch.x])
+  halves = bays.flat_map(bay => [Span(bay.low, bay.middle()), Span(bay.middle(), bay.high)])
+  wishes[0].sites.append(sites_in(beside, field, field.y.high))
+
+  edit own_sites = wishes[wishes.size - 1].sites
+  own_sites.append(sites_in(beside, field, field.y.middle()))
+  own_sites.append(sites_in(halves, field, Span(notch.y.high, field.y.high).middle()))
 }
 
 // A seam's letter keeps out of line with any other divider, where it could be taken for that one's.

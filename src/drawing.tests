@@ -1,4 +1,4 @@
-import ./box { Request }
+import ./box { Notch, Request }
 
 const tray = Request {
   width: 90_000,
@@ -53,4 +53,33 @@ test "letters find room among a thousand of the narrowest compartments" {
 
   expect letters(box, :front).size == 1003
   expect letters(box, :column_divider(199_700)).size == 3
+}
+
+test "a notch that's clear of the front's letters leaves them alone, even if they had to shrink" {
+  box = Box(Request { ..tray, height: each(15_000, 30_000) })
+  notched = box.with_notch(Notch { width: 24_000, depth: 4000 })
+  expect letters(notched, :front) == letters(box, :front)
+}
+
+// In the front's drawing, the inside runs from 3 to 93 mm across, and from 0 to 30 mm down.
+fn framed_letter(notch: Notch) -> Label {
+  letters(Box(tray).with_notch(notch), :front).last() else panic("there are no letters")
+}
+
+test "the front's own letter moves beside a deep notch, at its full size" {
+  label = framed_letter(Notch { width: 24_000, depth: each(14_999, 27_000) })
+  expect label.area.middle() == Spot { x: 19_500, y: 15_000 }
+  expect label.area.y.length() == 10_500
+}
+
+test "it moves under the largest notch, and fills most of the strip that's left" {
+  area = framed_letter(Notch { width: 84_000, depth: 27_000 }).area
+  expect 27_000 <= area.y.low and area.y.high <= 30_000
+  expect area.y.length() > 2500
+}
+
+test "letters find room round the largest notch in the thinnest sheet" {
+  size = each(300, 10_000_000)
+  box = Box(Request { ..tray, width: size, height: size, thickness: 100 })
+  expect letters(box.with_notch(Notch { width: size - 200, depth: size - 100 }), :front).size == 4
 }
