@@ -5,7 +5,7 @@
 import cli
 import io
 import system
-import ./box { Box }
+import ./box { Box, Refusal }
 import ./drawing
 import ./nesting { Stock }
 import ./options { Options }
@@ -26,7 +26,13 @@ type NeedsFiles { sheet_count: Size }
 
 fn main() -> u8 {
   options = cli.read<Options>("fingerbox") catch e { return cli.report(e) }
-  box = Box(options.request()) catch refusal { return report_error(1, refusal.message()) }
+  box = box_for(options) catch e {
+    return match e {
+      Refusal(refusal) => report_error(1, refusal.message())
+      nesting.Misfit(misfit) => report_error(1, misfit.message())
+    }
+  }
+
   lines = draw(box, options) catch e {
     return match e {
       nesting.Misfit(misfit) => report_error(1, misfit.message())
@@ -42,17 +48,38 @@ fn main() -> u8 {
   0
 }
 
+fn box_for(options: Options) -> Box {
+  plain = Box(options.request())
+  notch = options.notch?.notch else return plain
+  plain.with_notch(notch) catch refusal {
+    // A sheet that's too small is reported first.
+    if options.stock() is some(stock) {
+      (parts, joint) = pieces_for(plain, options)
+      _ = nesting.nest(parts, joint, stock, options.kerf.length)
+    }
+
+    fail refusal
+  }
+}
+
+// The pieces for one box, and for the test joint.
+fn pieces_for(box: Box, options: Options) -> (List<Piece>, List<Piece>) {
+  proved require options.kerf.length < box.request.thickness
+
+  kerf = options.kerf.length
+  parts = if options.test_only { List<Piece>() } else { drawing.pieces(box, kerf) }
+  (parts, test_joint.pieces(box.request.thickness, kerf))
+}
+
 // Prints or saves the drawing, and returns what there is to say about it.
 fn draw(box: Box, options: Options) -> List<Text> {
   proved require options.kerf.length < box.request.thickness
 
-  kerf = options.kerf.length
-  one_box = if options.test_only { List<Piece>() } else { drawing.pieces(box, kerf) }
+  (one_box, joint) = pieces_for(box, options)
   parts = drawing.copied(one_box, options.copies)
-  joint = test_joint.pieces(box.request.thickness, kerf)
   if options.stock() is some(stock) { return draw_sheets(parts, joint, stock, options) }
 
-  sheet = sheet.arrange(parts + joint, kerf)
+  sheet = sheet.arrange(parts + joint, options.kerf.length)
   image = svg.render(sheet, title(options))
   io.save_or_print(options.out?.path(), add => add(image))
   [summary.of_sheet(sheet)]

@@ -1,6 +1,6 @@
 // The command line.
 import cli
-import ./box { Lid, Request }
+import ./box { Lid, Notch, Request }
 import ./compartments { Layout }
 import ./drawing { Copies }
 import ./length { Length, Thickness, mm }
@@ -16,6 +16,7 @@ pub data Options {
   rows: Compartments?,       // the same, from front to back
   divider_height: Measure?,  // how tall the dividers are (default: the inside height)
   finger: Measure?,          // the finger width to aim for (default: 10, or 3 thicknesses)
+  notch: NotchSize?,         // cut a thumb notch of this size in the front, such as 24x10
   sheet: SheetSize?,         // fit the pieces onto sheets of this size, such as 600x400
   keep_grain: Bool,          // never turn a piece to fit it onto a sheet
   copies: Copies = 1,        // how many boxes to draw
@@ -35,6 +36,7 @@ pub Options is cli.Cli {
   rows as "-r --rows LAYOUT",
   divider_height as "--divider-height MM",
   finger as "--finger MM",
+  notch as "--notch WIDTHxDEPTH",
   sheet as "--sheet WIDTHxHEIGHT",
   copies as "--copies N",
   out as "-o --out FILE"
@@ -106,6 +108,21 @@ pub SheetSize is FromText {
     [width, height] = text.split('x').list() else return none
     size = SheetSize { width: try length.read(width), height: try length.read(height) }
     if size.width > 0 and size.height > 0 { size } else { none }
+  }
+}
+
+pub data NotchSize { notch: Notch }
+
+pub NotchSize is Shown {
+  fn text(self) -> Text { "{length.show(@notch.width)}x{length.show(@notch.depth)}" }
+}
+
+pub NotchSize is FromText {
+  misfit = "must be two lengths above 0 and up to 10000 millimetres, such as 24x10"
+
+  fn read(text: Str) -> NotchSize? {
+    SheetSize { width, height } = try SheetSize.read(text)
+    NotchSize { notch: Notch { width, depth: height } }
   }
 }
 

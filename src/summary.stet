@@ -19,6 +19,7 @@ pub fn of_box(box: Box) -> List<Text> {
 
   lines.push("Inside: {listed([request.width, request.depth, request.height], " x ")}")
   lines.push("Outside: {listed(overall_size(box), " x ")}")
+  if box.notch is some(notch) { lines.push("Notch: {notch} mm") }
   if columns.size > 1 { lines.push("Columns: {listed(columns, ", ")}") }
   if rows.size > 1 { lines.push("Rows: {listed(rows, ", ")}") }
   lines
