@@ -36,6 +36,7 @@ pub data Order {
   divider_height: Extra,
   headroom: Extra?,
   finger: Extra?,
+  notch_shares: [Share; 2]?,  // How far its width and depth are along their ranges.
 }
 
 fn Order.scaled(self, hundredths: Int) -> Int { @gauge * hundredths / 100 * micrometre }
@@ -72,12 +73,45 @@ pub fn typed(length: Int) -> Text {
   "{micrometres / 1000}.{(micrometres % 1000).zero_pad(3)}".without_trailing_zeros()
 }
 
+// Where a notch is cut from the front.
+data Notch { left: Int, right: Int, bottom: Int, top: Int }
+
+fn Notch.size(self) -> [Int; 2] { [@right - @left, @top - @bottom] }
+
+fn Notch.option(self) -> Text { " --notch " + @size().map(length => typed(length)).join("x") }
+
+fn Order.notch_for(self, shares: [Share; 2]) -> Notch {
+  (w, t, top) = (@inside()[0], @thickness(), @front_rim())
+  width = t + (w - 3 * t) / micrometre * shares[0] / 99 * micrometre
+  depth = t + (top - 2 * t) / micrometre * shares[1] / 99 * micrometre
+  left = (w - width) / micrometre / 2 * micrometre
+  Notch { left, right: left + width, bottom: top - depth, top }
+}
+
+// Whether a notch misses each divider's fingers, and keeps a thickness from its highest tab.
+fn Order.has_room_for(self, notch: Notch) -> Bool {
+  t = @thickness()
+  (edge, count) = (@divider_top() / micrometre, @finger_count(@divider_top()))
+  tab_top = (edge - edge / count - (edge % count).ceil_div(2)) * micrometre
+  @dividers(0).all(x => {
+    distance = max(x - notch.right, notch.left - (x + t))
+    distance >= t or notch.bottom >= if distance < 0 { @divider_top() } else { tab_top + t }
+  })
+}
+
+// A notch is only ordered if it can be cut. The others have a test of their own.
+fn Order.notch(self) -> Notch? {
+  notch = @notch_for(try @notch_shares)
+  if @lid != :closed and @has_room_for(notch) { notch } else { none }
+}
+
 pub fn Order.command(self) -> Text {
   size = @inside().map(length => typed(length)).join("x")
   var command = "{size} -t {typed(@thickness())} -k {typed(@kerf())}"
   command += " --lid {@lid.name}"
   if @finger is some(extra) { command += " --finger {typed(@scaled(extra))}" }
   if @headroom is not none { command += " --divider-height {typed(@divider_top())}" }
+  if @notch() is some(notch) { command += notch.option() }
   for axis, option in ["--columns", "--rows"] {
     sizing = @sides[axis].sizing
     sizes = @compartments(axis)
@@ -118,16 +152,19 @@ fn Order.rim(self) -> Int {
   @inside()[2] + rise
 }
 
+fn Order.front_rim(self) -> Int {
+  if @lid == :slide { @inside()[2] } else { @rim() }
+}
+
 // Where each piece belongs, with its drawn face turned inward.
 fn Order.poses(self) -> Map<Text, Pose> {
   [w, d, h] = @inside()
   t = @thickness()
   rim = @rim()
   play = @play()
-  front_rim = if @lid == :slide { h } else { rim }
   var poses: Map<Text, Pose> = Map.of_pairs([
     ("floor", Pose { corner: [-t, d + t, -t], across: :right, down: :front }),
-    ("front", Pose { corner: [w + t, -t, front_rim], across: :left, down: :down }),
+    ("front", Pose { corner: [w + t, -t, @front_rim()], across: :left, down: :down }),
     ("back", Pose { corner: [-t, d, rim], across: :right, down: :down }),
     ("left", Pose { corner: [-t, -t, rim], across: :back, down: :down }),
     ("right", Pose { corner: [w, d + t, rim], across: :front, down: :down }),
@@ -167,6 +204,10 @@ fn Order.is_solid(self, point: [Int; 3]) -> Bool {
   [w, d, h] = @inside()
   [x, y, z] = point
   t = @thickness()
+  if -t < y < 0 and @notch() is some(Notch { left, right, bottom, top }) {
+    if left < x < right and bottom < z < top { return false }
+  }
+
   if z > h { return @is_solid_above(x, y, z - h) }
   if not (-t < x < w + t and -t < y < d + t and -t < z) { return false }
   if not (0 < x < w and 0 < y < d and 0 < z) { return true }
@@ -228,8 +269,13 @@ fn Order.assemble(self, pieces: [Drawn], poses: Map<Text, Pose>) -> Assembly {
 // A position just past each place where the assembly, or the box that was ordered, might change.
 fn probes(assembly: Assembly, order: Order, axis: Int) -> List<Int> {
   ordered = [-order.thickness(), 0, order.inside()[axis], order.inside()[axis] + order.thickness()]
-  stops = Set.of(assembly.stops(axis) + ordered).keys().sorted()
-  stops.map(stop => stop + 1)
+  var stops = Set.of(assembly.stops(axis) + ordered)
+  if order.notch() is some(notch) {
+    if axis == 0 { stops.extend([notch.left, notch.right]) }
+    if axis == 2 { stops.add(notch.bottom) }
+  }
+
+  stops.keys().sorted().map(stop => stop + 1)
 }
 
 test "the pieces fill the ordered box exactly once, corners included, and nothing else" (
@@ -477,6 +523,7 @@ test "the sizes on standard error are those of the drawing, and of the box that 
     "Inside: {listed(order.inside(), " x ")}",
     "Outside: {listed(outside, " x ")}",
   ]
+  if order.notch() is some(notch) { expected.push("Notch: {listed(notch.size(), " x ")}") }
   for axis, title in ["Columns", "Rows"] {
     sizes = order.compartments(axis)
     if sizes.size > 1 { expected.push("{title}: {listed(sizes, ", ")}") }
@@ -485,4 +532,33 @@ test "the sizes on standard error are those of the drawing, and of the box that 
   page = listed([drawing.width, drawing.height], " x ")
   expected.push("Drawing: {page}. Engrave the blue lines, then cut the red.")
   expect result.stderr.lines()[extents.size..].join("\n") == expected.join("\n")
+}
+
+test "a notch is refused just if a divider is in its way, and otherwise changes only the front" (
+  generated: Order,
+  shares: [Share; 2],
+) with scenarios {
+  set_time_limit(120s)
+  order = Order { ..generated, lid: each(:open, :lift, :slide), notch_shares: none }
+  notch = order.notch_for(shares)
+  command = order.command() + each("", " --copies 2 --sheet 400x10000")
+  plain = run(command)
+  scenarios.run(main.main, autostart: false, () => {
+    notched = run_command(command + notch.option())
+    if not order.has_room_for(notch) {
+      expect notched.exit_code == 1 and notched.stdout == ""
+      expect notched.stderr.contains("the notch would spoil the joint")
+      return
+    }
+
+    // The page, the title and the place of each piece stay as they were.
+    expect notched.exit_code == 0 and notched.stdout.lines()[..2] == plain.stdout.lines()[..2]
+    before = workshop.read_drawing(plain.stdout).pieces
+    after = workshop.read_drawing(notched.stdout).pieces
+    expect after.size == before.size
+    for index, drawn in after {
+      expect drawn.id == before[index].id and drawn.burned(0) == before[index].burned(0)
+      expect (drawn != before[index]) == drawn.id.starts_with("front")
+    }
+  })
 }
