@@ -19,6 +19,10 @@ expect_cuts 997 1000x1000x50 -t 3 -k 0.15 -c 100 -r 100
 # Letters among 499 holes for each end of 499 dividers. Five panels and the test joint too.
 expect_cuts 498508 1000x100x100 -t 0.1 -k 0.05 --finger 0 -c 500
 
+# The largest notch in the largest tray, and a wide one over 249 holes for each end of 99 dividers.
+expect_cuts 7 10000x10000x10000 -t 0.1 -k 0.05 --finger 0 --notch 9999.8x9999.9
+expect_cuts 49408 1000x100x100 -t 0.1 -k 0.05 --finger 0 -c 100 --divider-height 50 --notch 999.8x50
+
 expect_groups() {
   expected=$1
   shift
