@@ -104,10 +104,14 @@ pub type Box {
   claim @request.favours(@along_depth, @request.depth)
   claim @request.favours(@up_front, @request.front_edge())
   claim @request.favours(@up_back, @request.back_edge())
+  claim if @notch is some(notch) {
+    notch.is_in_range(@request)
+      and every at in @column_dividers { notch.clears(@request, at, @divider_height, @up_dividers) }
+  }
 
 pub fn Box.new(request: Request) -> Box {
   claim succeeds == is_possible(request)
-  claim if succeeds { result.request == request }
+  claim if succeeds { result.request == request and result.notch is none }
 
   Request { width, depth, height, thickness, .. } = request
   divider_height = if request.has_dividers() { request.divider_height else height } else { height }

@@ -55,7 +55,7 @@ pub proof fn lids_come_off(box: Box, lid: Part, fixed: Part, point: Point, passe
 }
 
 // A lift-off lid's plug lies right on the inside height, and fills the opening but for its play.
-// The walls go all round it, and the cover lies on them and on it.
+// The walls go all round it but for a thumb notch, and the cover lies on them and on it.
 pub proof fn lift_off_lid_closes(box: Box, point: Point) {
   require box.request.lid == :lift
 
@@ -69,7 +69,7 @@ pub proof fn lift_off_lid_closes(box: Box, point: Point) {
     == (0 <= rise < thickness and play <= point.x < width - play and play <= point.y < depth - play)
   claim box.panel(:cover).has(point) == (thickness <= rise < 2 * thickness)
   claim if 0 <= rise < thickness and not (0 <= point.x < width and 0 <= point.y < depth) {
-    box.panel(wall_at(box, point)).has(point)
+    box.panel(wall_at(box, point)).has(point) or is_in_notch(box, point)
   }
 
   if 0 <= rise < thickness and not (0 <= point.x < width and 0 <= point.y < depth) {

@@ -7,9 +7,10 @@ pub proof fn panels_never_clash(box: Box, a: Part, b: Part, point: Point) {
   claim not (box.panel(a).has(point) and box.panel(b).has(point))
 }
 
-// The floor, the walls and a closed top have no holes: a panel fills every gap in another.
+// The floor, the walls and a closed top have no holes: a panel fills every gap in another, apart
+// from a thumb notch.
 pub proof fn shell_is_whole(box: Box, point: Point) {
-  require is_in_shell(box.request, point)
+  require is_in_shell(box.request, point), not is_in_notch(box, point)
   claim any part in box.parts() { box.panel(part).has(point) }
 
   // Of the one to three blanks that reach the point, this picks the one that the seams favour.

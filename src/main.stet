@@ -17,8 +17,8 @@ import ./svg
 import ./test_joint
 
 // Nothing is drawn or saved for a box that was refused, so an existing file is left alone.
-claim before io.save_or_print(_, _) { Box.new returned _ }
-claim before saving.save(_, _) { Box.new returned _ and nesting.nest returned _ }
+claim before io.save_or_print(_, _) { box_for returned _ }
+claim before saving.save(_, _) { box_for returned _ and nesting.nest returned _ }
 claim never uses files except [io.save_or_print, saving.save]
 
 // Only one sheet can be printed.
@@ -49,6 +49,11 @@ fn main() -> u8 {
 }
 
 fn box_for(options: Options) -> Box {
+  claim if succeeds { Box.new returned _ }
+  claim if succeeds {
+    result.request == options.request() and result.notch == options.notch?.notch
+  }
+
   plain = Box(options.request())
   notch = options.notch?.notch else return plain
   plain.with_notch(notch) catch refusal {

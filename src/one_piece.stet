@@ -85,7 +85,9 @@ spec fn off_the_fingers(box: Box, part: Part, point: Point) -> Point {
 spec fn beside_the_holes(box: Box, part: Part, point: Point) -> Point {
   thickness = box.request.thickness
   if runs_across(part) {
-    return Point { ..point, x: clear_of(box.column_dividers, point.x, thickness) }
+    // A notch may come right up to a divider, but only on one side of it.
+    left = Point { ..point, x: clear_of(box.column_dividers, point.x, thickness) }
+    return if is_in_notch(box, left) { Point { ..left, x: left.x + thickness + 1 } } else { left }
   }
 
   if point.z >= box.request.height { return Point { ..point, y: box.request.depth - 1 } }
