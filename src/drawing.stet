@@ -32,6 +32,8 @@ pub fn copied(take pieces: List<Piece>, copies: Copies) -> List<Piece> {
   var all = List<Piece>()
   for done, piece in take pieces {
     invariant all.size == done * copies
+
+    // Each piece so far is a copy of the part that its position stands for.
     invariant every index, other in all { is_copy(other, (old pieces)[index / copies]) }
 
     first = all.size

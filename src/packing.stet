@@ -117,6 +117,7 @@ fn one_on_each(items: [Item], area: Rect, may_turn: Bool, aim: Aim) -> List<Page
 
   var pages = List<Page>()
   for item in items {
+    // Each page so far has had its item.
     invariant are_in_use(pages, area, may_turn)
 
     var page = Page(area)
@@ -144,6 +145,8 @@ fn tightened(draft: [Page], area: Rect, may_turn: Bool, aim: Aim) -> List<Page> 
     var kept = Page(area)
     for index, slot in drafted.slots {
       invariant are_in_use(pages, area, may_turn) and are_tight(pages, may_turn)
+
+      // Pages that had no room for a shape still have none.
       invariant every shape, full in full_pages { are_full_for(pages, full, shape, may_turn) }
       invariant every other in kept.slots {
         (may_turn or not other.is_turned)
