@@ -1,9 +1,7 @@
 # Notes
 
 ## Open questions
-These are the answers that the program gives until the owner says otherwise.
-- **What if a notch meets the joint between a divider and the front?** The ticket's range allows that, but it would take away a finger or open up a tab's hole, against rules 1 and 3, and only the front may change. So it's refused with exit 1, as `120x80x40 --columns 2 --notch 24x10` is. A notch may pass over a divider that's low enough. The alternative is to let it shorten the top finger as far as one thickness, or to cut the divider down too.
-- **How near may a notch come to a divider's holes?** One thickness, as with the side walls and the floor. Any nearer is refused in the same way, since it leaves only a sliver to hold the tab.
+None.
 
 ## What must always hold
 1. Every finger has exactly one matching gap, so no two panels claim the same spot, and no joint has a hole in it.
@@ -38,6 +36,7 @@ These are the answers that the program gives until the owner says otherwise.
 - A sliding lid pulls out at the front by a handle, which sticks out three thicknesses. It runs in a slot through each side, under a rail that's three thicknesses tall.
 - The plug, on each side, and the sliding lid have a tenth of a thickness of play. Joints have none.
 - A notch is measured down from the front's own top edge. If it can't be centred exactly, it's half a micrometre to the left.
+- A notch that would cut into the joint between a divider and the front, or come within a thickness of a divider's holes, is refused with exit 1, as `120x80x40 --columns 2 --notch 24x10` is. It may pass over a divider that's low enough.
 - A notch is refused only after every other reason for exit 1, including a part that doesn't fit the sheet. It's refused before `-o` is asked for.
 - Letters run from A to Z and then AA, starting with the floor, the front, the back, the left and the right. They shrink to fit a crowded piece, and so that only a divider's own letter, or the framed one, is in line with its holes or its slot.
 - Letters have no smallest size, and a panel's all shrink together.
