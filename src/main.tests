@@ -354,3 +354,14 @@ test "every other reason for refusing a box comes before the notch's" with scena
     expect plain.exit_code == 1 and run_command("{command} --notch 200x10") == plain
   })
 }
+
+test "a sheet doesn't replace another box's drawing" with scenarios {
+  with_tool(() => {
+    expect run_command("{tray} --sheet 600x400 -o box.svg").exit_code == 0
+    expect run_command("50x50x50 -t 3 -k 0.15 -o box-2.svg").exit_code == 0
+    before = [read_file("box-1.svg"), read_file("box-2.svg")]
+    expect run_command("{tray} --sheet 140x140 -o box.svg")
+      == refusal(3, "box-2.svg isn't an earlier sheet: move it, or use another name")
+    expect [read_file("box-1.svg"), read_file("box-2.svg")] == before
+  })
+}
