@@ -365,3 +365,12 @@ test "a sheet doesn't replace another box's drawing" with scenarios {
     expect [read_file("box-1.svg"), read_file("box-2.svg")] == before
   })
 }
+
+test "a drawing that's saved during another run isn't replaced by its sheet" with scenarios {
+  has_earlier_sheets = each(false, true)
+  sheets = "30x20x9 -t 3 -k 0 --sheet 60x60 -o box.svg"
+  with_tool(() => {
+    if has_earlier_sheets { expect run_command(sheets).exit_code == 0 }
+    check_concurrent(sheets, "30x20x10 -t 3 -k 0 -o box-2.svg")
+  })
+}
