@@ -57,7 +57,9 @@ fn Occupant.complaint(self, name: Str) -> Text? {
   match self {
     :nothing | :sheet => none
     :folder => "couldn't write the drawing: \"{name}\": it's a folder"
-    :link_to_sheet => "couldn't write the drawing: \"{name}\": it's a symbolic link"
+    :link_to_sheet => {
+      "couldn't write the drawing: \"{name}\": it's a symbolic link, which isn't followed"
+    }
     :read_only_sheet | :read_only_drawing => {
       "couldn't write the drawing: \"{name}\": access is denied"
     }

@@ -1,7 +1,7 @@
 // fingerbox WIDTHxDEPTHxHEIGHT --thickness MM --kerf MM [OPTIONS]
 //
 // Exits with 1 for a box that can't be made or doesn't fit the sheets, 2 for a wrong command line,
-// and 3 if the drawing couldn't be written.
+// and 3 if the drawing couldn't be written, or another file is in its way.
 import cli
 import io
 import system
@@ -15,6 +15,7 @@ import ./sheet
 import ./summary
 import ./svg
 import ./test_joint
+import ./title
 
 // Nothing is drawn or saved for a box that was refused, so an existing file is left alone.
 claim before io.save_or_print(_, _) { box_for returned _ }
@@ -38,6 +39,9 @@ fn main() -> u8 {
       nesting.Misfit(misfit) => report_error(1, misfit.message())
       NeedsFiles(needs) => {
         report_error(2, "this takes {needs.sheet_count} sheets: use -o to save a file for each")
+      }
+      saving.InTheWay(file) => {
+        report_error(3, "{file.name} isn't an earlier sheet: move it, or use another name")
       }
       io.Error(error) => report_error(3, "couldn't write the drawing: {error}")
     }
@@ -85,7 +89,7 @@ fn draw(box: Box, options: Options) -> List<Text> {
   if options.stock() is some(stock) { return draw_sheets(parts, joint, stock, options) }
 
   sheet = sheet.arrange(parts + joint, options.kerf.length)
-  image = svg.render(sheet, title(options))
+  image = svg.render(sheet, description(options))
   io.save_or_print(options.out?.path(), add => add(image))
   [summary.of_sheet(sheet)]
 }
@@ -101,7 +105,7 @@ fn draw_sheets(
   if options.out is none and nests.size > 1 { fail NeedsFiles { sheet_count: nests.size } }
 
   images = List.filled_by(nests.size, index => {
-    svg.render(nests[index].sheet, "{title(options)}, sheet {index + 1} of {nests.size}")
+    svg.render(nests[index].sheet, title.of_sheet(description(options), index + 1, nests.size))
   })
 
   var lines = summary.of_nests(nests, stock, part_count, options.copies)
@@ -116,7 +120,7 @@ fn draw_sheets(
   lines
 }
 
-fn title(options: Options) -> Text {
+fn description(options: Options) -> Text {
   "{options.size} mm inside, {options.thickness} mm sheet, {options.kerf} mm kerf"
 }
 

@@ -255,11 +255,18 @@ test "--keep-grain does nothing without --sheet" with scenarios {
 
 test "a sheet that can't be written is named, and the others stay as they were" with scenarios {
   with_tool(() => {
+    command = "300x200x100 -t 3 -k 0.15 --lid closed --sheet 600x400 -o box.svg"
     write_file("box-1.svg", "old\n")
     write_file("box-2.svg/keep.txt", "a folder is in the way\n")
-    expect run_command("300x200x100 -t 3 -k 0.15 --lid closed --sheet 600x400 -o box.svg")
-      == refusal(3, "couldn't write the drawing: \"box-2.svg\": it's a folder")
+    expect run_command(command)
+      == refusal(3, "box-1.svg isn't an earlier sheet: move it, or use another name")
     expect read_file("box-1.svg") == "old\n"
+
+    earlier = run_command("120x80x40 -t 3 -k 0.1 --sheet 600x400").stdout
+    write_file("box-1.svg", earlier)
+    expect run_command(command)
+      == refusal(3, "couldn't write the drawing: \"box-2.svg\": it's a folder")
+    expect read_file("box-1.svg") == earlier
     expect read_file("box-2.svg/keep.txt") == "a folder is in the way\n"
   })
 }

@@ -4,10 +4,15 @@
 // new one moves in, so the two never mix, even if the run is killed or the power fails.
 import io
 import system { FsError, Setting }
+import ./title
 
 const workspace = ".fingerbox-saving"
 
-// Which sheet couldn't be saved, and whether every file is as it was.
+// A file that has a sheet's name, but isn't an earlier sheet.
+pub data InTheWay { name: Text }
+
+// Which sheet couldn't be saved, and whether every file is as it was. The reason is `exists` for a
+// file that's in the way.
 data Failure { number: Size = 1, reason: FsError, is_undone: Bool = true }
 
 // Returns the file with the next number, if one is left over from before.
@@ -23,6 +28,9 @@ pub fn save(out: Setting, images: [Text]) -> Text? {
     if has_leftover { some(numbered(out, images.size + 1)) } else { none }
   } catch e {
     Failure { number, reason, is_undone } = match e {
+      Failure { number: taken, reason: :exists, is_undone: true } => {
+        fail InTheWay { name: numbered(out, taken) }
+      }
       Failure(failure) => failure
       io.Error(error) => Failure { reason: error.reason }
     }
@@ -40,10 +48,14 @@ fn numbered(out: Str, number: Size) -> Text {
 fn last_name(path: Str) -> Text { path.cut_last('/').1 else path }
 
 fn replace_all(folder: io.Folder, names: [Text], images: [Text]) {
+  check_replaceable(folder, names)
   folder.remove_tree(workspace, durable: false)  // A run that was killed leaves it behind.
   {
     (new, old) = (subfolder(folder, "new"), subfolder(folder, "old"))
-    for_each_sheet(names, index => stage(folder, names[index], images[index], new))
+    for_each_sheet(names, index => {
+      folder.stage(names[index], images[index], at: names[index], durable: false, drafts: new)
+    })
+
     folder.sync_tree(workspace)
     exchange(folder, names, new, old)
   } catch e {
@@ -60,17 +72,36 @@ fn subfolder(folder: io.Folder, name: Str) -> io.Folder {
   folder.subfolder("{workspace}/{name}")
 }
 
-fn stage(folder: io.Folder, name: Str, image: Str, new: io.Folder) {
-  // A folder, a link or a read-only file could be moved out of the way, but mustn't be.
-  if folder.exists(name) { _ = folder.open_to_write(name, create: false) }
-  folder.stage(name, image, at: name, durable: false, drafts: new)
+// Fails for the first name that's taken by anything but an earlier sheet that may be written.
+fn check_replaceable(folder: io.Folder, names: [Text]) {
+  for_each_sheet(names, index => {
+    name = names[index]
+    file = folder.open(name) catch e {
+      if e.reason is :missing { return }
+      fail if e.reason is :denied | :not_file { folder.error(name, :exists) } else { e }
+    }
+
+    // A read-only file could be moved out of the way, but mustn't be.
+    _ = folder.open_to_write(name, create: false)
+    if not is_sheet(file, "{index + 1}") { fail folder.error(name, :exists) }
+  })
+}
+
+fn is_sheet(file: io.File, number: Str) -> Bool {
+  title.read(file) is some(text) and title.is_of_sheet(text, number)
 }
 
 fn exchange(folder: io.Folder, names: [Text], new: io.Folder, old: io.Folder) {
   {
     move_each(names, folder, old, name => folder.exists(name))
+    check_replaceable(old, names)  // Another program may have saved one since the first look.
     sync_moves(folder)
-    move_each(names, new, folder, _ => true)
+    move_each(names, new, folder, _ => true) catch failure {
+      // If one has been saved just now, it takes the old sheet's place.
+      if failure.reason is :exists { old.remove(names[failure.number - 1]) }
+      fail failure
+    }
+
     sync_moves(folder)
   } catch e {
     failure = match e {

@@ -1,12 +1,18 @@
 import file_details
 import system { FakeDisk }
 
-const new_sheets: List<Text> = ["new 1", "new 2", "new 3"]
+fn sheet(age: Str, number: Size) -> Text { "<title>{age}, sheet {number} of 3</title>" }
+
+const new_sheets: List<Text> = [sheet("new", 1), sheet("new", 2), sheet("new", 3)]
+const old_sheets: List<Text> = [sheet("old", 1), sheet("old", 3)]
 
 // The second sheet has no old file to replace.
 fn disk_with_old_sheets() -> FakeDisk {
   var disk = FakeDisk.new()
-  for number in [1, 3] { disk.files["tray-{number}.svg"] = copy "old {number}".bytes }
+  for number in [1, 3] {
+    disk.files["tray-{number}.svg"] = sheet("old", number).into_bytes()
+  }
+
   disk
 }
 
@@ -25,7 +31,7 @@ test "the sheets replace those that were there, and nothing else is left" {
 
 test "a file with the next number is left alone, and reported" {
   expect save("tray.svg", new_sheets[..2]) == "tray-3.svg"
-  expect sheets_in(".") == ["new 1", "new 2", "old 3"]
+  expect sheets_in(".") == [new_sheets[0], new_sheets[1], old_sheets[1]]
 }
 
 test "the sheets go in the folder that was named" {
@@ -45,7 +51,7 @@ test "a folder, a link or a read-only file is named, and nothing is replaced" {
     :is_folder => io.make_folders("tray-2.svg")
     :link => file_details.make_symlink("tray-1.svg", "tray-2.svg")
     else => {
-      io.save("tray-2.svg", "old 2")
+      io.save("tray-2.svg", sheet("old", 2))
       file_details.chmod("tray-2.svg", 0o444)
     }
   }
@@ -67,10 +73,10 @@ const most_changes = 50
 test "whichever change fails, the sheets are all new, or all as they were" {
   failing = each(0..=most_changes)
   Fs.failing_changes = [failing]
-  _ = save("tray.svg", new_sheets) catch failure {
+  _ = save("tray.svg", new_sheets) catch io.Error(failure) {
     expect not failure.may_be_partly_done and failing < most_changes
     expect io.list_names(".") == ["tray-1.svg", "tray-3.svg"]
-    expect sheets_in(".") == ["old 1", "old 3"]
+    expect sheets_in(".") == old_sheets
     return
   }
 
@@ -79,12 +85,12 @@ test "whichever change fails, the sheets are all new, or all as they were" {
 
 test "if moving them back fails too, the old sheets are kept, and don't mix with the new" {
   Fs.failing_changes = [each(0..most_changes), each(0..8)]
-  _ = save("tray.svg", new_sheets) catch failure {
+  _ = save("tray.svg", new_sheets) catch io.Error(failure) {
     if not failure.may_be_partly_done {
-      expect sheets_in(".") == ["old 1", "old 3"]
+      expect sheets_in(".") == old_sheets
     } else {
       (shown, hidden) = (sheets_in("."), sheets_in("./{workspace}/old"))
-      expect ["old 1", "old 3"].all(sheet => shown.has(sheet) or hidden.has(sheet))
+      expect old_sheets.all(text => shown.has(text) or hidden.has(text))
       expect is_unmixed(shown)
     }
 
@@ -95,7 +101,7 @@ test "if moving them back fails too, the old sheets are kept, and don't mix with
 }
 
 fn is_unmixed(sheets: [Text]) -> Bool {
-  sheets.all(sheet => new_sheets.has(sheet)) or sheets.all(sheet => sheet is "old 1" | "old 3")
+  sheets.all(text => new_sheets.has(text)) or sheets.all(text => old_sheets.has(text))
 }
 
 test "whenever the power fails, old and new sheets don't mix, and another run finishes the job" {

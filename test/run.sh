@@ -29,13 +29,15 @@ expect_text err 'the height has to be at least 9 mm'
 
 # Sheets can go outside the working folder, and replace private files with private ones.
 mkdir bench sheets
-echo old > sheets/box-1.svg
+expect_exit 0 "$PROGRAM" 120x80x40 -t 3 -k 0.15 --sheet 600x400
+mv out earlier.svg
+cp earlier.svg sheets/box-1.svg
 chmod 600 sheets/box-1.svg
 mkdir sheets/box-2.svg
 cd bench
 expect_exit 3 "$PROGRAM" 300x200x100 -t 3 -k 0.15 -l closed --sheet 600x400 -o ../sheets/box.svg
 expect_text err ../sheets/box-2.svg
-[ "$(cat ../sheets/box-1.svg)" = old ]
+cmp ../earlier.svg ../sheets/box-1.svg
 mv ../sheets/box-2.svg ../sheets/box-3.svg
 expect_exit 0 "$PROGRAM" 300x200x100 -t 3 -k 0.15 -l closed --sheet 600x400 -o ../sheets/box.svg
 expect_text err 'Left over from before: ../sheets/box-3.svg'
@@ -43,6 +45,11 @@ expect_text ../sheets/box-1.svg ', sheet 1 of 2</title>'
 [ "$(ls -A ../sheets | tr '\n' ' ')" = 'box-1.svg box-2.svg box-3.svg ' ]
 [ "$(ls -l ../sheets/box-1.svg | cut -c 1-10)" = -rw------- ]
 cd ..
+
+# A named pipe is in the way, and isn't waited for.
+mkfifo pipe-1.svg
+expect_exit 3 timeout 20 "$PROGRAM" 120x80x40 -t 3 -k 0.15 --sheet 600x400 -o pipe.svg
+expect_text err "pipe-1.svg isn't an earlier sheet"
 
 expect_exit 0 "$PROGRAM" --help
 expect_text out usage
