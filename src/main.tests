@@ -381,3 +381,17 @@ test "a drawing that's saved during another run isn't replaced by its sheet" wit
     check_concurrent(sheets, "30x20x10 -t 3 -k 0 -o box-2.svg")
   })
 }
+
+test "following the advice about the test joint leaves the box's sheets alone" with scenarios {
+  command = "50x50x50 -t 3 -k 0.15 --lid closed --sheet 62.45x62.45"
+  with_tool(() => {
+    expect run_command("{command} -o cube.svg").stderr.contains("use --test-only")
+    sheets = List.filled_by(6, index => read_file("cube-{index + 1}.svg"))
+    printed = run_command("{command} --test-only")
+    expect printed.stdout.contains(", sheet 1 of 1</title>")
+    expect run_command("{command} -o cube.svg --test-only")
+      == CommandResult { stderr: printed.stderr }
+    expect read_file("cube.svg") == printed.stdout
+    expect List.filled_by(6, index => read_file("cube-{index + 1}.svg")) == sheets
+  })
+}
