@@ -20,7 +20,7 @@ type Occupant =
 // Those of b-1.svg to b-12.svg.
 type Occupants = [Occupant; 12]
 
-const command = "30x20x9 -t 3 -k 0 --sheet 45x40 -o b.svg"
+const job = "30x20x9 -t 3 -k 0 --sheet 45x40"
 const sheet_count = 3
 
 fn titled(ending: Str) -> Text { "<svg>\n<title>9x9x9 mm inside{ending}</title>\n</svg>\n" }
@@ -88,7 +88,7 @@ test "only earlier sheets are replaced, and otherwise the first name in the way 
 ) with scenarios {
   among(occupants, () => {
     before = listing()
-    result = run_command(command)
+    result = run_command("{job} -o b.svg")
     for index, occupant in occupants[..sheet_count] {
       complaint = occupant.complaint("b-{index + 1}.svg") else continue
       expect result == CommandResult { exit_code: 3, stderr: "fingerbox: {complaint}\n" }
@@ -102,5 +102,17 @@ test "only earlier sheets are replaced, and otherwise the first name in the way 
     for number in 1..=sheet_count {
       expect read_file("b-{number}.svg")?.contains("kerf, sheet {number} of 3</title>") == true
     }
+  })
+}
+
+test "the test joint is saved under the name that was typed, whatever has the sheets' names" (
+  occupants: Occupants,
+) with scenarios {
+  among(occupants, () => {
+    before = listing()
+    printed = run_command("{job} --test-only")
+    expect run_command("{job} --test-only -o b.svg") == CommandResult { stderr: printed.stderr }
+    expect read_file("b.svg") == printed.stdout
+    expect listing().filter(entry => entry.name != "b.svg") == before
   })
 }

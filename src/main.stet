@@ -84,6 +84,9 @@ fn pieces_for(box: Box, options: Options) -> (List<Piece>, List<Piece>) {
 fn draw(box: Box, options: Options) -> List<Text> {
   proved require options.kerf.length < box.request.thickness
 
+  // The test joint by itself never takes the place of a box's sheets.
+  claim if options.test_only { saving.save never called }
+
   (one_box, joint) = pieces_for(box, options)
   parts = drawing.copied(one_box, options.copies)
   if options.stock() is some(stock) { return draw_sheets(parts, joint, stock, options) }
