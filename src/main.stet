@@ -112,12 +112,12 @@ fn draw_sheets(
   })
 
   var lines = summary.of_nests(nests, stock, part_count, options.copies)
-  if options.out is some(out) {
+  if options.out is some(out) and not options.test_only {
     if saving.save(out.setting(), images) is some(name) {
       lines.push("Left over from before: {name}")
     }
   } else {
-    io.save_or_print(none, add => add(images[0]))
+    io.save_or_print(options.out?.path(), add => add(images[0]))
   }
 
   lines
