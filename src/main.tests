@@ -395,3 +395,21 @@ test "following the advice about the test joint leaves the box's sheets alone" w
     expect List.filled_by(6, index => read_file("cube-{index + 1}.svg")) == sheets
   })
 }
+
+test "every old sheet that's left over is named, even after a gap" with scenarios {
+  command = "{tray} --sheet 140x140 -o b.svg"
+  with_tool(() => {
+    expect run_command("{command} --copies 3").stderr.contains("Sheets: 7 of")
+    expect run_command(command).stderr
+      .ends_with("\nLeft over from before: b-3.svg, b-4.svg, b-5.svg, b-6.svg, b-7.svg\n")
+
+    scenarios.remove_file("b-3.svg")
+    write_file("b-5.svg", run_command(tray).stdout)
+    write_file("b-6.svg", run_command("{tray} --sheet 600x400").stdout)
+    write_file("b-8.svg/keep.txt", "a folder isn't a sheet\n")
+    write_file("b-10.svg", "<svg>\n<title>120x80x40 mm inside, sheet 10 of 12</title>\n</svg>\n")
+    result = run_command(command)
+    expect result.exit_code == 0
+    expect result.stderr.ends_with("\nLeft over from before: b-4.svg, b-7.svg, b-10.svg\n")
+  })
+}
