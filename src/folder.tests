@@ -116,3 +116,20 @@ test "the test joint is saved under the name that was typed, whatever has the sh
     expect listing().filter(entry => entry.name != "b.svg") == before
   })
 }
+
+test "the earlier sheets beyond the new set are all named, and nothing else is" (
+  occupants: Occupants,
+) with scenarios {
+  beyond = occupants[sheet_count..]
+  var names = List<Text>()
+  for index, occupant in beyond {
+    if occupant is :sheet | :read_only_sheet { names.push("b-{sheet_count + index + 1}.svg") }
+  }
+
+  among(List.filled(sheet_count, Occupant.sheet) + beyond, () => {
+    result = run_command("{job} -o b.svg")
+    expect result.exit_code == 0
+    expect result.stderr.cut_text("Left over from before: ").1
+      == if names.is_empty() { none } else { some("{names.join(", ")}\n") }
+  })
+}
