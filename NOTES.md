@@ -18,6 +18,7 @@ None.
 12. The finished notch is the size that I asked for, in the middle of the front.
 13. A notch changes only the front.
 14. Saving never replaces a file whose name I didn't type, unless it's an earlier sheet.
+15. Every earlier sheet that's left beyond the end of a new set is named.
 
 ## Other rules
 - Dividers make a grid. Each runs from wall to wall, so there are no L-shaped or merged compartments.
@@ -51,7 +52,7 @@ None.
 - The test joint comes once. It goes on the first sheet that has room for both its pieces once the parts are placed, and is left out if none has. `--keep-grain` applies to it too.
 - If a part can't fit on an empty sheet, the first such is named, with the smallest sheet that would take every part. The longer side comes first, or with `--keep-grain` the width. With `--test-only`, only the joint has to fit.
 - `-o` replaces an existing file, all or nothing. A refused box leaves it alone.
-- With `--sheet`, the number goes before a final `.svg` in lower case, or else at the end of the name. If one sheet can't be written, every file is left as it was. A file with the next number is left alone, and reported.
+- With `--sheet`, the number goes before a final `.svg` in lower case, or else at the end of the name. If one sheet can't be written, every file is left as it was. A read-only earlier sheet that's left over is named like any other.
 - A file's title is its first `<title>` that isn't in a comment.
 - A sheet's name that's a symbolic link counts as a file that can't be written, as a folder or a read-only file does, whatever its title. A pipe, or a file that can't be read, isn't an earlier sheet. Of all those that are in the way, the lowest number is reported. Without `--sheet`, `-o` follows links.
 - If a run is killed, or the power fails, while sheets are being replaced, some may be missing. Those that are there are all old or all new, and running the command again completes the set.

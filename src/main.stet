@@ -113,9 +113,8 @@ fn draw_sheets(
 
   var lines = summary.of_nests(nests, stock, part_count, options.copies)
   if options.out is some(out) and not options.test_only {
-    if saving.save(out.setting(), images) is some(name) {
-      lines.push("Left over from before: {name}")
-    }
+    left_over = saving.save(out.setting(), images)
+    if not left_over.is_empty() { lines.push("Left over from before: {left_over.join(", ")}") }
   } else {
     io.save_or_print(options.out?.path(), add => add(images[0]))
   }

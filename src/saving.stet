@@ -15,37 +15,64 @@ pub data InTheWay { name: Text }
 // file that's in the way.
 data Failure { number: Size = 1, reason: FsError, is_undone: Bool = true }
 
-// Returns the file with the next number, if one is left over from before.
-pub fn save(out: Setting, images: [Text]) -> Text? {
+// Returns the earlier sheets that are left over, in order of number.
+pub fn save(out: Setting, images: [Text]) -> List<Text> {
   // With the suffix, even a name such as "." or "trays/" is that of a file in a folder.
   beside: Setting = "{out}-1"
-  names = List.filled_by(images.size + 1, index => last_name(numbered(out.path_text(), index + 1)))
+  names = List.filled_by(images.size, index => name_in_folder(out, "{index + 1}"))
   {
     folder = io.Folder.open_to_edit("{beside.parent_folder()}")
     _lock = folder.lock()
-    has_leftover = folder.exists(names[images.size])
-    replace_all(folder, names[..images.size], images)
-    if has_leftover { some(numbered(out, images.size + 1)) } else { none }
+    left_over = sheets_beyond(images.size, folder, out)
+    replace_all(folder, names, images)
+    left_over
   } catch e {
     Failure { number, reason, is_undone } = match e {
       Failure { number: taken, reason: :exists, is_undone: true } => {
-        fail InTheWay { name: numbered(out, taken) }
+        fail InTheWay { name: numbered(out, "{taken}") }
       }
       Failure(failure) => failure
       io.Error(error) => Failure { reason: error.reason }
     }
 
     note = if is_undone { "" } else { " (some old sheets may be in {workspace}/old)" }
-    fail io.Error { path: numbered(out, number) + note, reason, may_be_partly_done: not is_undone }
+    fail io.Error {
+      path: numbered(out, "{number}") + note,
+      reason,
+      may_be_partly_done: not is_undone,
+    }
   }
 }
 
-fn numbered(out: Str, number: Size) -> Text {
+fn numbered(out: Str, number: Str) -> Text {
   stem = out.strip_suffix(".svg") else return "{out}-{number}"
   "{stem}-{number}.svg"
 }
 
-fn last_name(path: Str) -> Text { path.cut_last('/').1 else path }
+fn name_in_folder(out: Setting, number: Str) -> Text {
+  path = numbered(out.path_text(), number)
+  path.cut_last('/').1 else path
+}
+
+// Each number that's in use is tried with this set's name, since the disk may ignore case.
+fn sheets_beyond(count: Size, folder: io.Folder, out: Setting) -> List<Text> {
+  numbers = Set.of(folder.list_names().filter_map(name => number_in(name))).keys()
+  beyond = numbers.filter(number => {
+    rank(number) > rank("{count}")
+      and (is_sheet(folder.open(name_in_folder(out, number)), number) catch _ { false })
+  })
+
+  beyond.sorted_by(number => rank(number)).map(number => numbered(out, number))
+}
+
+// It stays as text, since a name can have any number of digits.
+fn number_in(name: Str) -> Text? {
+  number = (try name.cut_last('-').1).cut('.').0
+  is_number = number.get(0) is some('1'..='9') and number.bytes.all(byte => byte.is_digit())
+  if is_number { some(number) } else { none }
+}
+
+fn rank(number: Str) -> (Size, Text) { (number.size, number) }
 
 fn replace_all(folder: io.Folder, names: [Text], images: [Text]) {
   check_replaceable(folder, names)
@@ -148,7 +175,7 @@ fn tidy(folder: io.Folder) {
   folder.remove_tree(workspace) catch _ {}
 }
 
-expect numbered("tray.svg", 2) == "tray-2.svg"
-expect numbered("a.svg/b.svg.svg", 10) == "a.svg/b.svg-10.svg"
-expect numbered("tray", 1) == "tray-1"
-expect numbered("tray.SVG", 1) == "tray.SVG-1"
+expect numbered("tray.svg", "2") == "tray-2.svg"
+expect numbered("a.svg/b.svg.svg", "10") == "a.svg/b.svg-10.svg"
+expect numbered("tray", "1") == "tray-1"
+expect numbered("tray.SVG", "1") == "tray.SVG-1"

@@ -24,19 +24,44 @@ fn sheets_in(folder: Path) -> List<Text> {
 }
 
 test "the sheets replace those that were there, and nothing else is left" {
-  expect save("tray.svg", new_sheets) is none
+  expect save("tray.svg", new_sheets).is_empty()
   expect io.list_names(".") == ["tray-1.svg", "tray-2.svg", "tray-3.svg"]
   expect sheets_in(".") == new_sheets
 }
 
-test "a file with the next number is left alone, and reported" {
-  expect save("tray.svg", new_sheets[..2]) == "tray-3.svg"
+test "a sheet with a later number is left alone, and reported" {
+  expect save("tray.svg", new_sheets[..2]) == ["tray-3.svg"]
   expect sheets_in(".") == [new_sheets[0], new_sheets[1], old_sheets[1]]
+}
+
+test "sheets are left over only from a set of the same name" {
+  huge = "9".repeat(30)
+  for (name, number) in [
+    ("tray-{huge}.svg", copy huge),
+    ("tray-0.svg", "0"),
+    ("tray-04.svg", "04"),
+    ("tray-5", "5"),
+    ("tray-6.svg.bak", "6"),
+    ("tray-2-7.svg", "7"),
+    ("box-8.svg", "8"),
+  ] {
+    io.save("./{name}", "<title>old, sheet {number} of 9</title>")
+  }
+
+  expect save("tray.svg", new_sheets[..1]) == ["tray-3.svg", "tray-{huge}.svg"]
+  expect save("tray", new_sheets[..1]) == ["tray-5"]
+  expect save("tray-2.svg", new_sheets[..1]) == ["tray-2-7.svg"]
+}
+
+test "on a disk that ignores case, a name in capitals is of the same set" {
+  Fs.ignores_case = true
+  expect save("TRAY.svg", new_sheets[..1]) == ["TRAY-3.svg"]
 }
 
 test "the sheets go in the folder that was named" {
   io.make_folders("trays")
-  expect save("trays/deep", new_sheets[..1]) is none and save("trays/", new_sheets[..1]) is none
+  expect save("trays/deep", new_sheets[..1]).is_empty()
+  expect save("trays/", new_sheets[..1]).is_empty()
   expect io.list_names("trays") == ["-1", "deep-1"]
   expect save("nowhere/deep", new_sheets) fails io.Error {
     path: "nowhere/deep-1",

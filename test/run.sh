@@ -39,10 +39,13 @@ expect_exit 3 "$PROGRAM" 300x200x100 -t 3 -k 0.15 -l closed --sheet 600x400 -o .
 expect_text err ../sheets/box-2.svg
 cmp ../earlier.svg ../sheets/box-1.svg
 mv ../sheets/box-2.svg ../sheets/box-3.svg
-expect_exit 0 "$PROGRAM" 300x200x100 -t 3 -k 0.15 -l closed --sheet 600x400 -o ../sheets/box.svg
-expect_text err 'Left over from before: ../sheets/box-3.svg'
+sed 's/sheet 1 of 1/sheet 4 of 4/' ../earlier.svg > ../sheets/box-4.svg
+mkfifo ../sheets/box-5.svg
+expect_exit 0 timeout 20 \
+  "$PROGRAM" 300x200x100 -t 3 -k 0.15 -l closed --sheet 600x400 -o ../sheets/box.svg
+[ "$(tail -n 1 err)" = 'Left over from before: ../sheets/box-4.svg' ]
 expect_text ../sheets/box-1.svg ', sheet 1 of 2</title>'
-[ "$(ls -A ../sheets | tr '\n' ' ')" = 'box-1.svg box-2.svg box-3.svg ' ]
+[ "$(ls -A ../sheets | tr '\n' ' ')" = 'box-1.svg box-2.svg box-3.svg box-4.svg box-5.svg ' ]
 [ "$(ls -l ../sheets/box-1.svg | cut -c 1-10)" = -rw------- ]
 cd ..
 
