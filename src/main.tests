@@ -413,3 +413,15 @@ test "every old sheet that's left over is named, even after a gap" with scenario
     expect result.stderr.ends_with("\nLeft over from before: b-4.svg, b-7.svg, b-10.svg\n")
   })
 }
+
+test "the order of the sheet's sides doesn't cost a sheet" with scenarios {
+  (width, height) = each((600, 400), (400, 600))
+  with_tool(() => {
+    result = run_command(
+      "190x160x100 -t 3 -k 0.15 --lid slide -c 3 -r 2 --sheet {width}x{height} -o box.svg"
+    )
+
+    expect result.exit_code == 0 and result.stderr.contains("Sheets: 1 of {width} x {height} mm.")
+    expect read_file("box-1.svg")?.contains("width=\"{width}mm\" height=\"{height}mm\"") == true
+  })
+}
