@@ -33,6 +33,9 @@ pub fn Rect.stretched_to(self, other: Rect) -> Rect {
   Rect { x: @x.stretched_to(other.x), y: @y.stretched_to(other.y) }
 }
 
+// Its mirror image in the diagonal, with x and y swapped.
+pub fn Rect.flipped(self) -> Rect { Rect { x: @y, y: @x } }
+
 // The corners of a closed cut, in order, with the material on the right of someone who follows it.
 pub type Contour = List<Spot>
 

@@ -61,6 +61,10 @@ pub proof fn turns_never_cost_a_page(items: [Item], area: Rect) {
   }
 }
 
+pub proof fn swapping_sides_saves_nothing(items: [Item], area: Rect) {
+  claim pack(items, area, true).size == pack(items, area.flipped(), true).size
+}
+
 // Which items go first.
 type Order = largest | longest | broadest
 
