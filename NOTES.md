@@ -19,6 +19,7 @@ None.
 13. A notch changes only the front.
 14. Saving never replaces a file whose name I didn't type, unless it's an earlier sheet.
 15. Every earlier sheet that's left beyond the end of a new set is named.
+16. Where pieces may turn, I can't save a sheet by swapping the sheet's sides.
 
 ## Other rules
 - Dividers make a grid. Each runs from wall to wall, so there are no L-shaped or merged compartments.

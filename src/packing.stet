@@ -47,6 +47,26 @@ pub fn pack(items: [Item], area: Rect, may_turn: Bool) -> List<Page> {
     every slot in page.slots { items.has(slot.item) }
   }
 
+  pages = pack_as_given(items, area, may_turn)
+  if not may_turn { return pages }
+
+  // If items may turn, a layout for the page's sides the other way round serves just as well.
+  other = pack_as_given(items, area.flipped(), true)
+  if other.size < pages.size { flipped(other, area.flipped()) } else { pages }
+}
+
+fn flipped(pages: [Page], area: Rect) -> List<Page> {
+  proved require are_in_use(pages, area, true) and are_tight(pages, true)
+  claim are_in_use(result, area.flipped(), true) and are_tight(result, true)
+  claim every item: Item { times_placed(item, result) == times_placed(item, pages) }
+  claim result.size == pages.size
+
+  pages.map(page => page.flipped())
+}
+
+fn pack_as_given(items: [Item], area: Rect, may_turn: Bool) -> List<Page> {
+  claim is_packing(result, items, area, may_turn)
+
   pages = best_attempt(items, area, may_turn)
   if not may_turn or not items.all(item => fits(item, area, false)) { return pages }
 
@@ -108,6 +128,7 @@ fn best_attempt(items: [Item], area: Rect, may_turn: Bool) -> List<Page> {
     sorted = items.sorted_by(item => order.rank(item.shape))
     for aim in Aim.all {
       pages = tightened(one_on_each(sorted, area, may_turn, aim), area, may_turn, aim)
+      if pages.size <= 1 { return pages }  // Nothing could beat that.
       if best is none or (best is some(fewest) and pages.size < fewest.size) { best = pages }
     }
   }

@@ -26,6 +26,11 @@ test "allowing turns never takes more pages" (sizes: List<(Side, Side)>) {
   expect pack(items, small_area, true).size <= pack(items, small_area, false).size
 }
 
+test "swapping the page's sides never changes how many it takes" (sizes: List<(Side, Side)>) {
+  items = items_of(sizes)
+  expect pack(items, small_area.flipped(), true).size == pack(items, small_area, true).size
+}
+
 test "where every attempt with turns takes a page more, the upright one is used" {
   items = items_of([
     (4, 4),

@@ -15,6 +15,11 @@ pub fn Slot.rect(self) -> Rect {
   Rect { x: Span(@left, @left + across), y: Span(@top, @top + down) }
 }
 
+// The same item in the flipped rectangle. It gets there by a turn, and is never mirrored.
+pub fn Slot.flipped(self) -> Slot {
+  Slot { item: @item, left: @top, top: @left, is_turned: not @is_turned }
+}
+
 // A slot at the top left of a gap.
 pub data Opening { slot: Slot, gap: Rect }
 
@@ -92,6 +97,22 @@ pub fn Page.add(edit self, slot: Slot) {
 
   @gaps = gaps_around(slot.rect(), @gaps)
   @slots.push(slot)
+}
+
+// The same layout, on a page whose sides are swapped.
+pub fn Page.flipped(self) -> Page {
+  claim result.area == @area.flipped() and result.slots == @slots.map(slot => slot.flipped())
+  claim every shape: Shape {
+    if @is_full_for(shape, true) { result.is_full_for(shape, true) }
+  }
+
+  slots = @slots.map(slot => slot.flipped())
+  gaps = @gaps.map(gap => gap.flipped())
+  prove every rect: Rect { is_in_any(rect, gaps) == is_in_any(rect.flipped(), @gaps) }
+
+  page = Page { area: @area.flipped(), slots, gaps }
+  prove every rect: Rect { page.is_free(rect) == @is_free(rect.flipped()) }
+  page
 }
 
 // Adds both items, or neither if there's no room for the two together.
