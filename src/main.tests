@@ -425,3 +425,16 @@ test "the order of the sheet's sides doesn't cost a sheet" with scenarios {
     expect read_file("box-1.svg")?.contains("width=\"{width}mm\" height=\"{height}mm\"") == true
   })
 }
+
+test "copies take no more sheets together than they would in two runs" with scenarios {
+  (arguments, count) = each(
+    ("210x170x90 --lid lift --copies 2", 2),
+    ("80x50x80 --lid closed --copies 12", 2),
+    ("80x120x90 --rows 2 --keep-grain --copies 13", 4),
+  )
+
+  with_tool(() => {
+    result = run_command("{arguments} -t 3 -k 0.15 --sheet 600x400 -o box.svg")
+    expect result.exit_code == 0 and result.stderr.contains("Sheets: {count} of 600 x 400 mm.")
+  })
+}
