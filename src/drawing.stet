@@ -39,7 +39,7 @@ pub fn copied(take pieces: List<Piece>, copies: Copies) -> List<Piece> {
     first = all.size
     all.push(piece)
     for number in 2..copies + 1 {
-      all.push(Piece { ..all[first], name: "{all[first].name}-copy-{number}" })
+      all.push(Piece { ..all[first], name: all[first].name_of_copy(number) })
     }
   }
 

@@ -64,7 +64,7 @@ fn box_for(options: Options) -> Box {
     // A sheet that's too small is reported first.
     if options.stock() is some(stock) {
       (parts, joint) = pieces_for(plain, options)
-      _ = nesting.nest(parts, joint, stock, options.kerf.length)
+      _ = nesting.nest(parts, 1, joint, stock, options.kerf.length)
     }
 
     fail refusal
@@ -87,11 +87,10 @@ fn draw(box: Box, options: Options) -> List<Text> {
   // The test joint by itself never takes the place of a box's sheets.
   claim if options.test_only { saving.save never called }
 
-  (one_box, joint) = pieces_for(box, options)
-  parts = drawing.copied(one_box, options.copies)
+  (parts, joint) = pieces_for(box, options)
   if options.stock() is some(stock) { return draw_sheets(parts, joint, stock, options) }
 
-  sheet = sheet.arrange(parts + joint, options.kerf.length)
+  sheet = sheet.arrange(drawing.copied(parts, options.copies) + joint, options.kerf.length)
   image = svg.render(sheet, description(options))
   io.save_or_print(options.out?.path(), add => add(image))
   [summary.of_sheet(sheet)]
@@ -104,14 +103,14 @@ fn draw_sheets(
   options: Options,
 ) -> List<Text> {
   part_count = parts.size
-  nests = nesting.nest(parts, joint, stock, options.kerf.length)
+  nests = nesting.nest(parts, options.copies, joint, stock, options.kerf.length)
   if options.out is none and nests.size > 1 { fail NeedsFiles { sheet_count: nests.size } }
 
   images = List.filled_by(nests.size, index => {
     svg.render(nests[index].sheet, title.of_sheet(description(options), index + 1, nests.size))
   })
 
-  var lines = summary.of_nests(nests, stock, part_count, options.copies)
+  var lines = summary.of_nests(nests, stock, part_count)
   if options.out is some(out) and not options.test_only {
     left_over = saving.save(out.setting(), images)
     if not left_over.is_empty() { lines.push("Left over from before: {left_over.join(", ")}") }

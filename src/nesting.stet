@@ -1,4 +1,6 @@
 // Fits pieces onto the sheets that a laser takes.
+import ./batching
+import ./drawing { Copies }
 import ./length { Length, show }
 import ./outline { Rect, Spot }
 import ./packing
@@ -10,7 +12,7 @@ import ./space { Span }
 // The sheets to cut from. Pieces may not turn on wood whose grain shows.
 pub data Stock { width: Length, height: Length, may_turn: Bool }
 
-// A sheet, and the index of each of its pieces. The test joint's follow the parts'.
+// A sheet, and the index of each piece's part. The test joint's indexes follow the parts'.
 pub data Nest { sheet: Sheet, indexes: List<Size> }
 
 pub type Misfit = part(name: Text, needed_width: Int, needed_height: Int) | test_joint
@@ -26,12 +28,18 @@ pub fn Misfit.message(self) -> Text {
 
 // The test joint's two pieces go on the first sheet that has room for both, if any has. They only
 // get a sheet to themselves if there are no parts.
-pub fn nest(take parts: List<Piece>, joint: [Piece], stock: Stock, kerf: Length) -> List<Nest> {
+pub fn nest(
+  take parts: List<Piece>,
+  copies: Copies,
+  joint: [Piece],
+  stock: Stock,
+  kerf: Length,
+) -> List<Nest> {
   require joint.size == 2
 
-  // Each part is on the sheets exactly once, as it was drawn or with a quarter turn.
+  // Each part is on the sheets exactly once for each copy, as it was drawn or with a quarter turn.
   claim if succeeds {
-    every index in 0..old parts.size { result.sum(nest => nest.indexes.count_of(index)) == 1 }
+    every index in 0..old parts.size { result.sum(nest => nest.indexes.count_of(index)) == copies }
   }
 
   claim if succeeds {
@@ -59,15 +67,19 @@ pub fn nest(take parts: List<Piece>, joint: [Piece], stock: Stock, kerf: Length)
     fail Misfit.part(pieces[at].name, width, height)
   }
 
-  var pages = packing.pack(items[..count], area, stock.may_turn)
+  prove every index in 0..count { items[..count].count_of(items[index]) == 1 }
+
+  var pages = batching.pack(items[..count], copies, area, stock.may_turn)
+  prove if pages.size > 0 { items[..count].has(pages[0].slots[0].item) }
   if count == 0 { pages.push(Page(area)) }
   has_joint = add_to_first(edit pages, items[count], items[count + 1], stock.may_turn)
   if count == 0 and not has_joint { fail Misfit.test_joint }
   prove every page in pages { is_layout(page, pieces, stock, spacing) }
-  prove every index in 0..count { packing.times_placed(items[index], pages) == 1 }
+  prove every index in 0..count { packing.times_placed(items[index], pages) == copies }
 
-  nests = pages.map(page => drawn(page, pieces, stock))
-  prove every index in 0..count { nests.sum(nest => nest.indexes.count_of(index)) == 1 } by {
+  numbers = copy_numbers(pages, pieces.size)
+  nests = List.filled_by(pages.size, at => drawn(pages[at], numbers[at], pieces, stock))
+  prove every index in 0..count { nests.sum(nest => nest.indexes.count_of(index)) == copies } by {
     counts_agree(nests, pages, items[index])
   }
 
@@ -110,10 +122,13 @@ proof fn counts_agree(nests: [Nest], pages: [Page], item: Item) {
 
 spec fn Nest.shows(self, pieces: [Piece], may_turn: Bool) -> Bool {
   @indexes.size == @sheet.pieces.size and every at, index in @indexes {
-    piece = @sheet.pieces[at].piece
-    index < pieces.size
-      and (piece == pieces[index] or (may_turn and piece.is_turned_from(pieces[index])))
+    index < pieces.size and is_copy(@sheet.pieces[at].piece, pieces[index], may_turn)
   }
+}
+
+spec fn is_copy(piece: Piece, part: Piece, may_turn: Bool) -> Bool {
+  renamed = Piece { ..part, name: piece.name }
+  piece == renamed or (may_turn and piece.is_turned_from(renamed))
 }
 
 spec fn is_well_spaced(drawn: Sheet, stock: Stock, clearance: Int) -> Bool {
@@ -172,7 +187,16 @@ fn add_to_first(edit pages: List<Page>, a: Item, b: Item, may_turn: Bool) -> Boo
   false
 }
 
-fn drawn(page: Page, pieces: [Piece], stock: Stock) -> Nest {
+// Which copy of its part each slot holds, counting from the first page.
+fn copy_numbers(pages: [Page], part_count: Size) -> List<List<Size>> {
+  var placed_so_far = List.filled(part_count, Size(0))
+  pages.map(page => page.slots.map(slot => {
+    placed_so_far[slot.item.index] += 1
+    placed_so_far[slot.item.index]
+  }))
+}
+
+fn drawn(page: Page, numbers: [Size], pieces: [Piece], stock: Stock) -> Nest {
   claim result.indexes == page.slots.map(slot => slot.item.index)
   claim every spacing: Int {
     if is_layout(page, pieces, stock, spacing) {
@@ -184,13 +208,16 @@ fn drawn(page: Page, pieces: [Piece], stock: Stock) -> Nest {
     sheet: Sheet {
       width: stock.width,
       height: stock.height,
-      pieces: page.slots.map(slot => placed(slot, pieces[slot.item.index])),
+      pieces: List.filled_by(page.slots.size, at => {
+        placed(page.slots[at], pieces[page.slots[at].item.index], numbers[at])
+      }),
     },
     indexes: page.slots.map(slot => slot.item.index),
   }
 }
 
-fn placed(slot: Slot, piece: Piece) -> Placed {
+fn placed(slot: Slot, part: Piece, number: Size) -> Placed {
+  piece = Piece { ..part, name: part.name_of_copy(number) }
   Placed {
     piece: if slot.is_turned { piece.turned() } else { piece },
     at: Spot { x: slot.left, y: slot.top },

@@ -8,7 +8,7 @@ const joint = [blank("test-wall", 30, 15), blank("test-floor", 30, 15)]
 
 // The names on each sheet, with a kerf of 1 mm, so that cuts are 4 mm apart.
 fn names(parts: [Piece], width: Length, height: Length, may_turn: Bool) -> List<Text> {
-  nest(parts, joint, Stock { width, height, may_turn }, mm).map(nest => {
+  nest(parts, 1, joint, Stock { width, height, may_turn }, mm).map(nest => {
     nest.sheet.pieces.map(placed => copy placed.piece.name).sorted().join(" ")
   })
 }
@@ -38,6 +38,18 @@ test "the test joint goes where both its pieces fit, and never costs a sheet" {
   expect names([parts[0], parts[0], parts[1]], 48_000, 71_999, false) == ["a b", "a"]
   expect names([parts[0], parts[0], parts[0]], 48_000, 76_000, false)
     == ["a a", "a test-floor test-wall"]
+}
+
+test "copies are numbered in the order of the sheets" {
+  nests = nest(
+    [blank("a", 10, 10)],
+    3,
+    joint,
+    Stock { width: 32_000, height: 18_000, may_turn: true },
+    mm,
+  )
+  expect nests.map(nest => nest.sheet.pieces.map(placed => copy placed.piece.name))
+    == [["a", "a-copy-2"], ["a-copy-3"]]
 }
 
 test "by itself, the test joint has to fit on one sheet" {

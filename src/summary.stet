@@ -1,7 +1,7 @@
 // What someone at the bench needs beside the drawing.
 import ./box { Box }
 import ./compartments
-import ./drawing { Copies }
+import ./drawing
 import ./length { show }
 import ./lettering
 import ./nesting { Nest, Stock }
@@ -29,12 +29,12 @@ pub fn of_sheet(sheet: Sheet) -> Text {
   "Drawing: {listed([sheet.width, sheet.height], " x ")}. {advice}"
 }
 
-// `part_count` includes the copies. The pieces that follow those are the test joint's.
-pub fn of_nests(nests: [Nest], stock: Stock, part_count: Size, copies: Copies) -> List<Text> {
+// The indexes from `part_count` on are the test joint's.
+pub fn of_nests(nests: [Nest], stock: Stock, part_count: Size) -> List<Text> {
   var lines = List<Text>(), has_joint = false
   for number, nest in nests {
     parts = nest.indexes.filter(index => index < part_count).sorted()
-    var contents = parts.map(index => lettering.letter(index / copies))
+    var contents = parts.map(index => lettering.letter(index))
     if parts.size < nest.indexes.size {
       contents.push("test joint")
       has_joint = true
