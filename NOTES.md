@@ -19,7 +19,7 @@ None.
 13. A notch changes only the front.
 14. Saving never replaces a file whose name I didn't type, unless it's an earlier sheet.
 15. Every earlier sheet that's left beyond the end of a new set is named.
-16. Where pieces may turn, I can't save a sheet by swapping the sheet's sides.
+16. I can't save a sheet by splitting a job into runs of up to 12 copies, or, where pieces may turn, by swapping the sheet's sides.
 
 ## Other rules
 - Dividers make a grid. Each runs from wall to wall, so there are no L-shaped or merged compartments.
@@ -49,7 +49,9 @@ None.
 - Cut lines stay 3 mm and a kerf from other pieces' and from the edge. Exactly that much is enough.
 - Without `--sheet`, all the pieces go on one page, which isn't fitted to any laser's bed.
 - Copies have the same letters. From the second on, their groups' names end in `-copy-2` and so on. `--test-only` ignores `--copies`.
-- Counting pieces as the rectangles around their cut lines, no part lies on a later sheet while an earlier one has room for it. No sheet is empty, and allowing turns never takes more sheets than `--keep-grain`. The count may not be the fewest possible, but the same command always gives the same layout.
+- Counting pieces as the rectangles around their cut lines, no part lies on a later sheet while an earlier one has room for it. No sheet is empty, and allowing turns never takes more sheets than `--keep-grain`. The count may not be the fewest possible, so a larger sheet may take more, but the same command always gives the same layout.
+- All the copies are packed together, on the sheet as it was typed, unless swapping its sides or joining smaller runs saves a sheet. Joined runs then fill up each other's gaps, so a sheet may hold parts from several.
+- Copies are numbered in the order of the sheets.
 - The test joint comes once. It goes on the first sheet that has room for both its pieces once the parts are placed, and is left out if none has. `--keep-grain` applies to it too.
 - If a part can't fit on an empty sheet, the first such is named, with the smallest sheet that would take every part. The longer side comes first, or with `--keep-grain` the width. With `--test-only`, only the joint has to fit.
 - `-o` replaces an existing file, all or nothing. A refused box leaves it alone.

@@ -399,7 +399,8 @@ test "following the advice about the test joint leaves the box's sheets alone" w
 test "every old sheet that's left over is named, even after a gap" with scenarios {
   command = "{tray} --sheet 140x140 -o b.svg"
   with_tool(() => {
-    expect run_command("{command} --copies 3").stderr.contains("Sheets: 7 of")
+    expect run_command("{command} --copies 3").stderr.contains("Sheets: 6 of")
+    write_file("b-7.svg", "<svg>\n<title>120x80x40 mm inside, sheet 7 of 12</title>\n</svg>\n")
     expect run_command(command).stderr
       .ends_with("\nLeft over from before: b-3.svg, b-4.svg, b-5.svg, b-6.svg, b-7.svg\n")
 

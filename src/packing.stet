@@ -52,12 +52,15 @@ pub fn pack(items: [Item], area: Rect, may_turn: Bool) -> List<Page> {
 
   // If items may turn, a layout for the page's sides the other way round serves just as well.
   other = pack_as_given(items, area.flipped(), true)
-  if other.size < pages.size { flipped(other, area.flipped()) } else { pages }
+  if other.size < pages.size { flipped(other) } else { pages }
 }
 
-fn flipped(pages: [Page], area: Rect) -> List<Page> {
-  proved require are_in_use(pages, area, true) and are_tight(pages, true)
-  claim are_in_use(result, area.flipped(), true) and are_tight(result, true)
+pub fn flipped(pages: [Page]) -> List<Page> {
+  claim every area: Rect {
+    if are_in_use(pages, area, true) { are_in_use(result, area.flipped(), true) }
+  }
+
+  claim if are_tight(pages, true) { are_tight(result, true) }
   claim every item: Item { times_placed(item, result) == times_placed(item, pages) }
   claim result.size == pages.size
 
@@ -89,7 +92,7 @@ pub proof fn swapping_sides_saves_nothing(items: [Item], area: Rect) {
 type Order = largest | longest | broadest
 
 // Which of a page's openings an item takes.
-type Aim = top | left | snug
+pub type Aim = top | left | snug
 
 fn Order.rank(self, shape: Shape) -> (Int, Int) {
   (long, short) = (max(shape.width, shape.height), min(shape.width, shape.height))
@@ -154,7 +157,7 @@ fn one_on_each(items: [Item], area: Rect, may_turn: Bool, aim: Aim) -> List<Page
 }
 
 // Moves each item to the first page that has room for it, and drops the pages that end up empty.
-fn tightened(draft: [Page], area: Rect, may_turn: Bool, aim: Aim) -> List<Page> {
+pub fn tightened(draft: [Page], area: Rect, may_turn: Bool, aim: Aim) -> List<Page> {
   proved require are_in_use(draft, area, may_turn)
   claim are_in_use(result, area, may_turn) and are_tight(result, may_turn)
   claim every item: Item { times_placed(item, result) == times_placed(item, draft) }

@@ -26,4 +26,24 @@ expect_plain_pace 10x10x2000 --finger 0 -c 2 -r 2  # Many holes for each divider
 expect_plain_pace 1000x100x100 --finger 0 -c 100   # Holes all over the front and the back.
 expect_plain_pace 100x1000x100 --finger 0 -r 100   # And all over the sides.
 expect_plain_pace 60x60x1 -c 300 -r 300            # Slots and letters all along each divider.
+
+# Prints the milliseconds that a hundred crowded trays take.
+trays() {
+  TIMEFORMAT='%3U %3S'
+  { time "$PROGRAM" 400x280x50 -t 3 -k 0.15 -c 20 -r 15 --copies 100 -o trays.svg "$@" 2> err; } \
+    2> took || { cat err >&2; exit 1; }
+  read -r user system < <(tr -d '.,' < took)
+  echo $((10#$user + 10#$system))
+}
+
+# Drawing them takes half a second, and the search for fewer sheets mustn't make that two.
+drawn=$(trays)
+for sheet in 600x400 400x600; do
+  packed=$(trays --sheet $sheet)
+  if ((packed > 4 * drawn)); then
+    echo "the trays took $packed ms on sheets of $sheet, and $drawn ms without"
+    failed=1
+  fi
+done
+
 exit $failed
