@@ -61,8 +61,19 @@ spec fn Job.are_batches(self, batches: [List<Page>]) -> Bool {
   }
 }
 
+// None of the first batches has more pages than any split of it into the runs before it.
+spec fn Job.beat_every_split(self, batches: [List<Page>], count: Int) -> Bool {
+  count <= batches.size and every at in 1..count {
+    every split: List<Size> {
+      if is_split(split, at, @copies_in(at)) {
+        batches[at].size <= page_count(split, batches[..at])
+      }
+    }
+  }
+}
+
 fn Job.upright(self) -> List<List<Page>> {
-  claim @are_batches(result)
+  claim @are_batches(result) and @beat_every_split(result, result.size)
 
   var batches = List.filled_by(@whole() + 1, at => @unsplit(at))
   @try_splits(edit batches)
@@ -71,7 +82,7 @@ fn Job.upright(self) -> List<List<Page>> {
 
 fn Job.turning(self) -> List<List<Page>> {
   proved require @may_turn
-  claim @are_batches(result)
+  claim @are_batches(result) and @beat_every_split(result, result.size)
 
   var batches = List.filled_by(@whole() + 1, at => @unsplit(at))
 
@@ -125,8 +136,10 @@ fn Job.try_drafts(self, edit batches: List<List<Page>>, drafts: [List<Page>]) {
 fn Job.try_splits(self, edit batches: List<List<Page>>) {
   proved require @are_batches(batches)
   claim @are_batches(batches) and batches[@whole()].size <= (old batches)[@whole()].size
+  claim @beat_every_split(batches, batches.size)
 
   for at in 1..@whole() + 1 {
+    invariant @beat_every_split(batches, at)
     invariant @are_batches(batches) and batches[@whole()].size <= (old batches)[@whole()].size
 
     runs = batches[..at]
@@ -143,7 +156,7 @@ fn Job.keep_fewer(self, edit batches: List<List<Page>>, at: Size, draft: [Page])
     if other == at {
       pages.size <= (old batches)[at].size
     } else {
-      pages.size == (old batches)[other].size
+      identical(pages, (old batches)[other])
     }
   }
 
@@ -157,28 +170,63 @@ spec fn is_split(split: [Size], run_count: Int, copies: Int) -> Bool {
   split.sum(run => run + 1) == copies and every run in split { run < run_count }
 }
 
+spec fn page_count(split: [Size], runs: [List<Page>]) -> Int {
+  split.sum(run => if run < runs.size { runs[run].size } else { 0 })
+}
+
+spec fn is_best(split: [Size], runs: [List<Page>], copies: Int) -> Bool {
+  is_split(split, runs.size, copies) and every other: List<Size> {
+    if is_split(other, runs.size, copies) { page_count(split, runs) <= page_count(other, runs) }
+  }
+}
+
 // The runs that make up the copies on the fewest pages.
 fn best_split(runs: [List<Page>], copies: Size) -> List<Size> {
-  claim is_split(result, runs.size, copies)
+  claim is_best(result, runs, copies)
 
-  var best: List<List<Size>> = [[]]
+  // The best split of each smaller number of copies, and how many pages it takes.
+  var best: List<List<Size>> = [[]], fewest: List<Int> = [0]
   for total in 1..copies + 1 {
-    invariant best.size == total and every done, split in best { is_split(split, runs.size, done) }
+    invariant best.size == total and fewest.size == total
+    invariant every done, split in best {
+      is_best(split, runs, done) and fewest[done] == page_count(split, runs)
+    }
 
-    splits = List.filled_by(min(total, runs.size), run => best[total - run - 1] + [run])
-    best.push(splits.min_by(split => split.sum(run => runs[run].size)) else panic("there's a run"))
+    // How many pages it takes to end with each run.
+    counts = List.filled_by(min(total, runs.size), run => fewest[total - run - 1] + runs[run].size)
+    last = counts.find_min_by(count => count) else panic("there's a run of one copy")
+    prove every other: List<Size> {
+      if is_split(other, runs.size, total) { counts[last] <= page_count(other, runs) }
+    } by {
+      ends_with_a_run(other, runs, total)
+    }
+
+    best.push(best[total - last - 1] + [last])
+    fewest.push(counts[last])
   }
 
   best[copies]
 }
 
+proof fn ends_with_a_run(split: [Size], runs: [List<Page>], copies: Int) {
+  claim if copies > 0 and is_split(split, runs.size, copies) {
+    split.size > 0 and {
+      (rest, run) = (split[..split.size - 1], split[split.size - 1])
+      run < copies
+        and is_split(rest, runs.size, copies - run - 1)
+        and page_count(split, runs) == page_count(rest, runs) + runs[run].size
+    }
+  }
+}
+
 fn Job.joined(self, runs: [List<Page>], split: [Size]) -> List<Page> {
   proved require every run in split { run < runs.size and @is_draft(runs[run], run + 1) }
-  claim @is_draft(result, split.sum(run => run + 1))
+  claim @is_draft(result, split.sum(run => run + 1)) and result.size == page_count(split, runs)
 
   var pages = List<Page>()
   for done, run in split {
     invariant @is_draft(pages, split[..done].sum(other => other + 1))
+    invariant pages.size == page_count(split[..done], runs)
 
     pages.extend(runs[run])
   }
