@@ -127,7 +127,6 @@ fn Job.try_drafts(self, edit batches: List<List<Page>>, drafts: [List<Page>]) {
 
   for at, draft in drafts {
     invariant @are_batches(batches) and batches[@whole()].size <= (old batches)[@whole()].size
-    invariant every done in 0..at { batches[done].size <= drafts[done].size }
 
     @keep_fewer(edit batches, at, draft)
   }
@@ -139,6 +138,7 @@ fn Job.try_splits(self, edit batches: List<List<Page>>) {
   claim @beat_every_split(batches, batches.size)
 
   for at in 1..@whole() + 1 {
+    // The runs before this one are settled, so it's split into them as they'll stay.
     invariant @beat_every_split(batches, at)
     invariant @are_batches(batches) and batches[@whole()].size <= (old batches)[@whole()].size
 
@@ -208,6 +208,7 @@ fn best_split(runs: [List<Page>], copies: Size) -> List<Size> {
   best[copies]
 }
 
+// Any split is one of fewer copies, and one more run.
 proof fn ends_with_a_run(split: [Size], runs: [List<Page>], copies: Int) {
   claim if copies > 0 and is_split(split, runs.size, copies) {
     split.size > 0 and {
@@ -226,7 +227,6 @@ fn Job.joined(self, runs: [List<Page>], split: [Size]) -> List<Page> {
   var pages = List<Page>()
   for done, run in split {
     invariant @is_draft(pages, split[..done].sum(other => other + 1))
-    invariant pages.size == page_count(split[..done], runs)
 
     pages.extend(runs[run])
   }

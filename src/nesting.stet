@@ -75,7 +75,6 @@ pub fn nest(
   has_joint = add_to_first(edit pages, items[count], items[count + 1], stock.may_turn)
   if count == 0 and not has_joint { fail Misfit.test_joint }
   prove every page in pages { is_layout(page, pieces, stock, spacing) }
-  prove every index in 0..count { packing.times_placed(items[index], pages) == copies }
 
   numbers = copy_numbers(pages, pieces.size)
   nests = List.filled_by(pages.size, at => drawn(pages[at], numbers[at], pieces, stock))

@@ -168,6 +168,7 @@ pub fn tightened(draft: [Page], area: Rect, may_turn: Bool, aim: Aim) -> List<Pa
   // Pages only get fuller, so those that had no room for a shape needn't be tried for it again.
   var full_pages = Map<Shape, Size>()
   for number, drafted in draft {
+    // What's remembered of each shape stays true from page to page.
     invariant every shape, full in full_pages { are_full_for(pages, full, shape, may_turn) }
 
     var kept = Page(area)

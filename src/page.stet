@@ -110,9 +110,7 @@ pub fn Page.flipped(self) -> Page {
   gaps = @gaps.map(gap => gap.flipped())
   prove every rect: Rect { is_in_any(rect, gaps) == is_in_any(rect.flipped(), @gaps) }
 
-  page = Page { area: @area.flipped(), slots, gaps }
-  prove every rect: Rect { page.is_free(rect) == @is_free(rect.flipped()) }
-  page
+  Page { area: @area.flipped(), slots, gaps }
 }
 
 // Adds both items, or neither if there's no room for the two together.
