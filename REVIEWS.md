@@ -1,4 +1,5 @@
 # Reviews
+Cases 1, 2, 8, 9 and 10 have since been settled, and README.md gives their rules. A larger sheet may still take more, and the other cases stay as they are.
 
 ## 2027-01-07, after the thumb notch (4f031e3)
 **No bug found.**

@@ -72,6 +72,7 @@ spec fn Job.beat_every_split(self, batches: [List<Page>], count: Int) -> Bool {
   }
 }
 
+// The batches of a job that allows no turns.
 fn Job.upright(self) -> List<List<Page>> {
   claim @are_batches(result) and @beat_every_split(result, result.size)
 
@@ -80,6 +81,7 @@ fn Job.upright(self) -> List<List<Page>> {
   batches
 }
 
+// The batches of one that does.
 fn Job.turning(self) -> List<List<Page>> {
   proved require @may_turn
   claim @are_batches(result) and @beat_every_split(result, result.size)

@@ -72,6 +72,7 @@ fn number_in(name: Str) -> Text? {
   if is_number { some(number) } else { none }
 }
 
+// Without leading zeros, this puts numbers in order.
 fn rank(number: Str) -> (Size, Text) { (number.size, number) }
 
 fn replace_all(folder: io.Folder, names: [Text], images: [Text]) {
