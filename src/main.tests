@@ -2,14 +2,7 @@
 import server/scenarios {
   CommandResult, check_all_or_nothing, check_concurrent, read_file, run_command, write_file,
 }
-
-fn with_tool(scene: fn()) {
-  scenarios.run(main, autostart: false, files: [("old.svg", "an earlier drawing")], scene)
-}
-
-fn refusal(exit_code: u8, message: Str) -> CommandResult {
-  CommandResult { exit_code, stderr: "fingerbox: {message}\n" }
-}
+import ./end_to_end/tool { refusal, tray, with_tool }
 
 test "the drawing is printed, or saved if a file is named" with scenarios {
   with_tool(() => {
@@ -309,8 +302,6 @@ test "a notch adds four corners to the drawing, and a line to the sizes" with sc
     expect notched.stderr.replace(line, "") == plain.stderr
   })
 }
-
-const tray = "120x80x40 -t 3 -k 0.15"
 
 test "notched copies go onto sheets" with scenarios {
   with_tool(() => {

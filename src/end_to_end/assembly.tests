@@ -1,7 +1,7 @@
 // Runs the command, builds the box from its SVG, and measures what was built.
-import server/scenarios { CommandResult, run_command }
+import server/scenarios { run_command }
 import ./engraving { Engraving }
-import ./main
+import ./tool { draw, listed_parts, run, with_tool }
 import ./workshop { Assembly, Bounds, Drawing, Drawn, Pose, micrometre }
 
 // In micrometres.
@@ -238,15 +238,6 @@ fn Order.is_solid_above(self, x: Int, y: Int, rise: Int) -> Bool {
   }
 }
 
-fn run(command: Str) -> CommandResult {
-  var result = CommandResult {}
-  scenarios.run(main.main, autostart: false, () => result = run_command(command))
-  expect result.exit_code == 0
-  result
-}
-
-fn draw(command: Str) -> Drawing { workshop.read_drawing(run(command).stdout) }
-
 fn Order.build(self) -> Assembly { @build_from(draw(@command())) }
 
 fn Order.build_from(self, drawing: Drawing) -> Assembly {
@@ -391,16 +382,6 @@ test "copies differ only in their names, and share a page with one test joint" (
   expect Map.of(drawing.pieces, drawn => (copy drawn.id, drawn.at_origin())) == expected
 }
 
-// Each part's name by its letter, from the list on standard error.
-pub fn listed_parts(stderr: Str) -> Map<Text, Text> {
-  var parts = Map<Text, Text>()
-  for line in stderr.lines() {
-    if line.cut_text("  ") is (letter, some(name)) { parts[letter] = name }
-  }
-
-  parts
-}
-
 test "each piece has its listed letter in a frame, and each mate's letter beside that mate" (
   generated: Order,
 ) with scenarios {
@@ -543,7 +524,7 @@ test "a notch is refused just if a divider is in its way, and otherwise changes 
   notch = order.notch_for(shares)
   command = order.command() + each("", " --copies 2 --sheet 400x10000")
   plain = run(command)
-  scenarios.run(main.main, autostart: false, () => {
+  with_tool(() => {
     notched = run_command(command + notch.option())
     if not order.has_room_for(notch) {
       expect notched.exit_code == 1 and notched.stdout == ""

@@ -2,7 +2,7 @@
 import file_details
 import io
 import server/scenarios { CommandResult, main_host, read_file, run_command, write_file }
-import ./main
+import ./tool { refusal, with_tool }
 
 // What has a sheet's name before the run.
 type Occupant =
@@ -75,7 +75,7 @@ fn listing() -> List<io.Entry> {
 }
 
 fn among(occupants: [Occupant], scene: fn()) {
-  scenarios.run(main.main, autostart: false, () => {
+  with_tool(() => {
     for index, occupant in occupants { occupant.put(index + 1) }
     scene()
   })
@@ -91,7 +91,7 @@ test "only earlier sheets are replaced, and otherwise the first name in the way 
     result = run_command("{job} -o b.svg")
     for index, occupant in occupants[..sheet_count] {
       complaint = occupant.complaint("b-{index + 1}.svg") else continue
-      expect result == CommandResult { exit_code: 3, stderr: "fingerbox: {complaint}\n" }
+      expect result == refusal(3, complaint)
       expect listing() == before
       return
     }

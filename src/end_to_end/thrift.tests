@@ -1,7 +1,7 @@
 // Looks for a way to save a sheet by typing the same job differently.
 import server/scenarios { run_command }
 import ./assembly { Style }
-import ./main
+import ./tool { with_tool }
 
 // In centimetres. Every such box fits the sheet either way round.
 type Span = Int where 7 <= it <= 25
@@ -27,7 +27,7 @@ test "no split into runs of up to 12 copies saves a sheet" (
 ) with scenarios {
   set_time_limit(120s)
   options = if keeps_grain { "--sheet 600x400 --keep-grain" } else { "--sheet 400x600" }
-  scenarios.run(main.main, autostart: false, () => {
+  with_tool(() => {
     runs = List.filled_by(12, index => job.sheets(index + 1, options))
 
     // The fewest sheets that any runs take, for each number of copies.

@@ -1,7 +1,7 @@
 // Runs the command with --sheet, and compares the files that it saves with the plain drawing.
 import server/scenarios { CommandResult, read_file, run_command }
-import ./assembly { Order, listed_parts, typed }
-import ./main
+import ./assembly { Order, typed }
+import ./tool { listed_parts, with_tool }
 import ./workshop { Bounds, Drawing, Drawn, micrometre }
 
 // In hundredths of the smallest sheet that takes every part.
@@ -44,7 +44,7 @@ fn Job.sheet_size(self, plain: Drawing, may_turn: Bool) -> (Int, Int) {
 
 fn Job.run(self, may_turn: Bool) -> Outcome {
   var outcome: Outcome? = none
-  scenarios.run(main.main, autostart: false, () => {
+  with_tool(() => {
     command = "{@order.command()} --copies {@copies}"
     plain = workshop.read_drawing(run_command(command).stdout)
     (width, height) = @sheet_size(plain, may_turn)
