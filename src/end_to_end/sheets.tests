@@ -1,6 +1,6 @@
 // Runs the command with --sheet, and compares the files that it saves with the plain drawing.
 import server/scenarios { CommandResult, read_file, run_command }
-import ./assembly { Order, typed }
+import ./order { Order, typed }
 import ./tool { listed_parts, with_tool }
 import ./workshop { Bounds, Drawing, Drawn, micrometre }
 

@@ -1,6 +1,6 @@
 // Looks for a way to save a sheet by typing the same job differently.
 import server/scenarios { run_command }
-import ./assembly { Style }
+import ./order { Style }
 import ./tool { with_tool }
 
 // In centimetres. Every such box fits the sheet either way round.
