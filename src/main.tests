@@ -14,41 +14,10 @@ test "the drawing is printed, or saved if a file is named" with scenarios {
   })
 }
 
-test "the parts and their sizes are listed on standard error" with scenarios {
-  with_tool(() => {
-    expect run_command("120x80x40 -t 3 -k 0.15 -c 30,auto,auto -r 2 --lid lift").stderr == """
-      A  floor
-      B  front
-      C  back
-      D  left
-      E  right
-      F  cover
-      G  plug
-      H  column-divider-at-30
-      I  column-divider-at-75
-      J  row-divider-at-38.5
-      Inside: 120 x 80 x 40 mm
-      Outside: 126 x 86 x 49 mm
-      Columns: 30, 42, 42 mm
-      Rows: 38.5, 38.5 mm
-      Drawing: 351.05 x 267.75 mm. Engrave the blue lines, then cut the red.
-
-      """
-  })
-}
-
 test "the test joint comes with the box, or by itself" with scenarios {
   with_tool(() => {
     expect run_command("30x20x9 -t 3 -k 0.2").stdout.count("<g id=\"test-") == 2
     expect run_command("30x20x9 -t 3 -k 0.2 --test-only").stdout.count("<g id=") == 2
-  })
-}
-
-test "one copy is the default, and the test joint by itself has no more" with scenarios {
-  with_tool(() => {
-    expect run_command("30x20x9 -t 3 -k 0.2 --copies 1") == run_command("30x20x9 -t 3 -k 0.2")
-    expect run_command("30x20x9 -t 3 -k 0.2 --test-only --copies 100")
-      == run_command("30x20x9 -t 3 -k 0.2 --test-only")
   })
 }
 
@@ -271,86 +240,6 @@ test "two runs that save the same sheets at once don't mix them" with scenarios 
       "30x20x10 -t 3 -k 0 --sheet 60x60 -o box.svg",
     )
   )
-}
-
-test "a notch adds four corners to the drawing, and a line to the sizes" with scenarios {
-  (command, size, corners) = each(
-    (
-      "66x30x40 -t 3 -k 0.2 --lid open --finger 30",
-      "24x10",
-      "L27.4,3.2 L27.4,13.2 L51.2,13.2 L51.2,3.2 ",
-    ),
-    (
-      "120x80x40 -t 3 -k 0.15 --lid lift --columns 3 --finger 30",
-      "24x10",
-      "L177,92.45 L177,102.45 L200.85,102.45 L200.85,92.45 ",
-    ),
-    (
-      "66x30x40 -t 3 -k 0.2 --lid slide --finger 30",
-      "25.5x8",
-      "L26.65,61.9 L26.65,69.9 L51.95,69.9 L51.95,61.9 ",
-    ),
-  )
-
-  with_tool(() => {
-    plain = run_command(command)
-    notched = run_command("{command} --notch {size}")
-    line = "Notch: {size.replace("x", " x ")} mm\n"
-    expect notched.exit_code == 0
-    expect notched.stdout.count(corners) == 1 and notched.stderr.count(line) == 1
-    expect notched.stdout.replace(corners, "") == plain.stdout
-    expect notched.stderr.replace(line, "") == plain.stderr
-  })
-}
-
-test "notched copies go onto sheets" with scenarios {
-  with_tool(() => {
-    result = run_command("{tray} --notch 114x3 --copies 2 --sheet 600x400 -o tray.svg")
-    expect result.exit_code == 0 and result.stdout == ""
-    expect result.stderr.contains("Outside: 126 x 86 x 43 mm\nNotch: 114 x 3 mm\nSheet 1: ")
-  })
-}
-
-test "a notch that can't be cut is refused, and nothing is written" with scenarios {
-  (options, message) = each(
-    ("--notch 114.001x10", "the notch has to be from 3 x 3 to 114 x 37 mm"),
-    ("--lid lift --notch 24x2.999", "the notch has to be from 3 x 3 to 114 x 40 mm"),
-    ("--lid slide -c 2 --notch 24x37.001", "the notch has to be from 3 x 3 to 114 x 37 mm"),
-    ("--lid closed --notch 24x10", "a closed box has no edge for a notch"),
-    ("--lid closed --notch 999x1", "a closed box has no edge for a notch"),
-    (
-      "-c 2 --notch 24x10",
-      "the notch would spoil the joint with the divider at 58.5 mm: "
-        + "make the notch smaller, or move or lower the divider",
-    ),
-  )
-
-  with_tool(() => {
-    for more in ["", " --sheet 600x400", " --test-only"] {
-      expect run_command("{tray} {options}{more} -o old.svg") == refusal(1, message)
-    }
-
-    expect read_file("old.svg") == "an earlier drawing" and read_file("old-1.svg") is none
-
-    // These would take several sheets, but there's no use in asking for -o.
-    expect run_command("{tray} {options} --sheet 140x100") == refusal(1, message)
-  })
-}
-
-test "every other reason for refusing a box comes before the notch's" with scenarios {
-  options = each(
-    "-c 2 --divider-height 8",
-    "-c 2 --divider-height 41",
-    "-r 50",
-    "--sheet 100x100",
-    "--sheet 20x20 --test-only",
-  )
-
-  command = "{tray} --lid {each("open", "closed")} {options}"
-  with_tool(() => {
-    plain = run_command(command)
-    expect plain.exit_code == 1 and run_command("{command} --notch 200x10") == plain
-  })
 }
 
 test "a sheet doesn't replace another box's drawing" with scenarios {

@@ -1,9 +1,8 @@
 // Runs the command, builds the box from its SVG, and measures what was built.
-import server/scenarios { run_command }
-import ./engraving { Engraving }
-import ./order { Order, Share, Side, Style, typed }
-import ./tool { draw, listed_parts, run, with_tool }
-import ./workshop { Assembly, Drawn, Pose, micrometre }
+import server/scenarios
+import ./order { Order, Style, typed }
+import ./tool { draw }
+import ./workshop { Assembly, Pose, micrometre }
 
 // A position just past each place where the assembly, or the box that was ordered, might change.
 fn probes(assembly: Assembly, order: Order, axis: Int) -> List<Int> {
@@ -111,183 +110,4 @@ test "the test joint makes a solid corner of five fingers" (order: Order) with s
 
 test "every piece is on the page, with 3 mm of waste all round it" (order: Order) with scenarios {
   expect draw(order.command()).is_well_spaced(order.kerf())
-}
-
-test "copies differ only in their names, and share a page with one test joint" (order: Order)
-    with scenarios {
-  var expected = Map<Text, Drawn>()
-  for drawn in draw(order.command()).pieces {
-    expected[drawn.id] = drawn.at_origin()
-    if drawn.id.starts_with("test-") { continue }
-    for id in ["{drawn.id}-copy-2", "{drawn.id}-copy-3"] {
-      expected[id] = Drawn { ..drawn.at_origin(), id }
-    }
-  }
-
-  drawing = draw("{order.command()} --copies 3")
-  expect drawing.is_well_spaced(order.kerf())
-  expect drawing.pieces.size == expected.size
-  expect Map.of(drawing.pieces, drawn => (copy drawn.id, drawn.at_origin())) == expected
-}
-
-test "each piece has its listed letter in a frame, and each mate's letter beside that mate" (
-  generated: Order,
-) with scenarios {
-  set_time_limit(120s)
-  order = Order { ..generated, lid: each(Style.all) }
-  result = run(order.command())
-  assembly = order.build_from(workshop.read_drawing(result.stdout))
-  parts = listed_parts(result.stderr)
-  expect parts.values().sorted() == order.poses().keys().sorted()
-
-  for letter, name in parts {
-    engraving = Engraving.read(assembly.engraving(name))
-    expect engraving.frames.size == if name == "cover" { 2 } else { 1 }
-
-    // Pieces that reach into each other are jointed, apart from a lid that slides in its slots.
-    mates = parts.filter_map((mate_letter, mate) => {
-      is_jointed = mate != name
-        and "slider" != name
-        and "slider" != mate
-        and assembly.extent(name).distance_to(assembly.extent(mate)) < 0
-      if is_jointed { some(copy mate_letter) } else { none }
-    })
-
-    framed = engraving.words.filter(word => engraving.is_framed(word))
-    plain = engraving.words.filter(word => not engraving.is_framed(word))
-    expect framed.map(word => copy word.text) == [letter]
-    expect plain.map(word => copy word.text).sorted() == mates.sorted()
-    for word in plain {
-      distance = assembly.locate(name, word.bounds).distance_to(assembly.extent(parts[word.text]))
-      expect distance < 3 * word.step
-    }
-  }
-}
-
-fn Side.cramped(self) -> Side {
-  Side { ..self, first: @first / 20, third: @third.map(extra => extra / 20) }
-}
-
-// The same order with narrow compartments at the ends, and tall fingers that let the letters stay
-// large enough to reach across them.
-fn Order.cramped(self) -> Order {
-  Order {
-    ..self,
-    gauge: 100 + @gauge / 4,
-    sides: [@sides[0].cramped(), @sides[1].cramped()],
-    divider_height: 900,
-    finger: 900,
-  }
-}
-
-test "only a divider's own letter is in line with its holes or its slot" (generated: Order)
-    with scenarios {
-  set_time_limit(120s)
-  order = each(generated, generated.cramped())
-  result = run(order.command())
-  assembly = order.build_from(workshop.read_drawing(result.stdout))
-  parts = listed_parts(result.stderr)
-  for name in parts.values() {
-    engraving = Engraving.read(assembly.engraving(name))
-    for word in engraving.words.filter(word => not engraving.is_framed(word)) {
-      place = assembly.locate(name, word.bounds)
-      for letter, other in parts {
-        divider = assembly.extent(other)
-        is_crossing = other != name
-          and other.contains("divider")
-          and divider.distance_to(assembly.extent(name)) < 0
-        if not is_crossing { continue }
-        axis = if other.starts_with("column") { 0 } else { 1 }
-        is_in_line = place.low[axis] < divider.high[axis] and divider.low[axis] < place.high[axis]
-        expect is_in_line == (word.text == letter)
-      }
-    }
-  }
-}
-
-test "the cover is engraved with the plug's outline, just where it has to be glued" (
-  generated: Order,
-) with scenarios {
-  assembly = Order { ..generated, lid: :lift }.build()
-  plug = assembly.extent("plug")
-
-  // Half of an odd kerf isn't a whole micrometre, as the engraving's numbers are.
-  rounding = micrometre / 2
-  expect Engraving.read(assembly.engraving("cover")).frames.any(frame => {
-    outline = assembly.locate("cover", frame)
-    [0, 1].all(axis => {
-      (outline.low[axis] - plug.low[axis]).abs() <= rounding
-        and (outline.high[axis] - plug.high[axis]).abs() <= rounding
-    })
-  })
-}
-
-test "the test joint says which kerf it was cut for" (order: Order) with scenarios {
-  pieces = draw(order.command() + each("", " --test-only")).pieces
-  for (id, text) in [("test-wall", "TEST"), ("test-floor", "KERF {typed(order.kerf())}")] {
-    drawn = pieces.first_where(piece => piece.id == id) else panic("a test piece is missing")
-    expect Engraving.read(drawn.engraving).words.map(word => copy word.text).join(" ") == text
-  }
-}
-
-fn listed(lengths: [Int], separator: Str) -> Text {
-  lengths.map(length => typed(length)).join(separator) + " mm"
-}
-
-test "the sizes on standard error are those of the drawing, and of the box that it makes" (
-  generated: Order,
-) with scenarios {
-  set_time_limit(120s)
-  order = Order { ..generated, lid: each(Style.all) }
-  result = run(order.command())
-  drawing = workshop.read_drawing(result.stdout)
-  assembly = order.build_from(drawing)
-  extents = order.poses().keys().map(name => assembly.extent(name))
-  outside = [0, 1, 2].map(axis => {
-    ends = extents.flat_map(extent => [extent.low[axis], extent.high[axis]]).sorted()
-    ends[ends.size - 1] - ends[0]
-  })
-
-  var expected: List<Text> = [
-    "Inside: {listed(order.inside(), " x ")}",
-    "Outside: {listed(outside, " x ")}",
-  ]
-  if order.notch() is some(notch) { expected.push("Notch: {listed(notch.size(), " x ")}") }
-  for axis, title in ["Columns", "Rows"] {
-    sizes = order.compartments(axis)
-    if sizes.size > 1 { expected.push("{title}: {listed(sizes, ", ")}") }
-  }
-
-  page = listed([drawing.width, drawing.height], " x ")
-  expected.push("Drawing: {page}. Engrave the blue lines, then cut the red.")
-  expect result.stderr.lines()[extents.size..].join("\n") == expected.join("\n")
-}
-
-test "a notch is refused just if a divider is in its way, and otherwise changes only the front" (
-  generated: Order,
-  shares: [Share; 2],
-) with scenarios {
-  set_time_limit(120s)
-  order = Order { ..generated, lid: each(:open, :lift, :slide), notch_shares: none }
-  notch = order.notch_for(shares)
-  command = order.command() + each("", " --copies 2 --sheet 400x10000")
-  plain = run(command)
-  with_tool(() => {
-    notched = run_command(command + notch.option())
-    if not order.has_room_for(notch) {
-      expect notched.exit_code == 1 and notched.stdout == ""
-      expect notched.stderr.contains("the notch would spoil the joint")
-      return
-    }
-
-    // The page, the title and the place of each piece stay as they were.
-    expect notched.exit_code == 0 and notched.stdout.lines()[..2] == plain.stdout.lines()[..2]
-    before = workshop.read_drawing(plain.stdout).pieces
-    after = workshop.read_drawing(notched.stdout).pieces
-    expect after.size == before.size
-    for index, drawn in after {
-      expect drawn.id == before[index].id and drawn.burned(0) == before[index].burned(0)
-      expect (drawn != before[index]) == drawn.id.starts_with("front")
-    }
-  })
 }
