@@ -1,4 +1,4 @@
-// Several boxes at once, with --copies. sheets.tests has them on sheets.
+// Several boxes at once, with --copies. on_sheets.tests has them on sheets.
 import server/scenarios { run_command }
 import ./order { Order }
 import ./tool { draw, with_tool }

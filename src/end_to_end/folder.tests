@@ -1,8 +1,10 @@
 // Saves sheets in a folder where their names may be taken, and looks at what became of each file.
 import file_details
 import io
-import server/scenarios { CommandResult, main_host, read_file, run_command, write_file }
-import ./tool { refusal, with_tool }
+import server/scenarios {
+  CommandResult, check_concurrent, main_host, read_file, run_command, write_file,
+}
+import ./tool { refusal, tray, with_tool }
 
 // What has a sheet's name before the run.
 type Occupant =
@@ -131,5 +133,104 @@ test "the earlier sheets beyond the new set are all named, and nothing else is" 
     expect result.exit_code == 0
     expect result.stderr.cut_text("Left over from before: ").1
       == if names.is_empty() { none } else { some("{names.join(", ")}\n") }
+  })
+}
+
+test "a single sheet is printed, or saved with its number" with scenarios {
+  with_tool(() => {
+    command = "30x20x9 -t 3 -k 0.2 --copies 2 --sheet 300x200"
+    printed = run_command(command)
+    expect printed.exit_code == 0 and printed.stdout.contains(", sheet 1 of 1</title>")
+    expect printed.stderr.contains("\nSheet 1: A, A, B, B, C, C, D, D, E, E, test joint\n")
+    expect run_command("{command} -o box.svg") == CommandResult { stderr: printed.stderr }
+    expect run_command("{command} -o box").exit_code == 0
+    expect read_file("box-1.svg") == printed.stdout and read_file("box-1") == printed.stdout
+  })
+}
+
+test "several sheets can't be printed" with scenarios {
+  with_tool(() => {
+    expect run_command("300x200x100 -t 3 -k 0.15 --lid closed --sheet 600x400")
+      == refusal(2, "this takes 2 sheets: use -o to save a file for each")
+  })
+}
+
+test "a sheet that can't be written is named, and the others stay as they were" with scenarios {
+  with_tool(() => {
+    command = "300x200x100 -t 3 -k 0.15 --lid closed --sheet 600x400 -o box.svg"
+    write_file("box-1.svg", "old\n")
+    write_file("box-2.svg/keep.txt", "a folder is in the way\n")
+    expect run_command(command)
+      == refusal(3, "box-1.svg isn't an earlier sheet: move it, or use another name")
+    expect read_file("box-1.svg") == "old\n"
+
+    earlier = run_command("120x80x40 -t 3 -k 0.1 --sheet 600x400").stdout
+    write_file("box-1.svg", earlier)
+    expect run_command(command)
+      == refusal(3, "couldn't write the drawing: \"box-2.svg\": it's a folder")
+    expect read_file("box-1.svg") == earlier
+    expect read_file("box-2.svg/keep.txt") == "a folder is in the way\n"
+  })
+}
+
+test "a sheet doesn't replace another box's drawing" with scenarios {
+  with_tool(() => {
+    expect run_command("{tray} --sheet 600x400 -o box.svg").exit_code == 0
+    expect run_command("50x50x50 -t 3 -k 0.15 -o box-2.svg").exit_code == 0
+    before = [read_file("box-1.svg"), read_file("box-2.svg")]
+    expect run_command("{tray} --sheet 140x140 -o box.svg")
+      == refusal(3, "box-2.svg isn't an earlier sheet: move it, or use another name")
+    expect [read_file("box-1.svg"), read_file("box-2.svg")] == before
+  })
+}
+
+test "following the advice about the test joint leaves the box's sheets alone" with scenarios {
+  command = "50x50x50 -t 3 -k 0.15 --lid closed --sheet 62.45x62.45"
+  with_tool(() => {
+    expect run_command("{command} -o cube.svg").stderr.contains("use --test-only")
+    sheets = List.filled_by(6, index => read_file("cube-{index + 1}.svg"))
+    printed = run_command("{command} --test-only")
+    expect printed.stdout.contains(", sheet 1 of 1</title>")
+    expect run_command("{command} -o cube.svg --test-only")
+      == CommandResult { stderr: printed.stderr }
+    expect read_file("cube.svg") == printed.stdout
+    expect List.filled_by(6, index => read_file("cube-{index + 1}.svg")) == sheets
+  })
+}
+
+test "every old sheet that's left over is named, even after a gap" with scenarios {
+  command = "{tray} --sheet 140x140 -o b.svg"
+  with_tool(() => {
+    expect run_command("{command} --copies 3").stderr.contains("Sheets: 6 of")
+    write_file("b-7.svg", "<svg>\n<title>120x80x40 mm inside, sheet 7 of 12</title>\n</svg>\n")
+    expect run_command(command).stderr
+      .ends_with("\nLeft over from before: b-3.svg, b-4.svg, b-5.svg, b-6.svg, b-7.svg\n")
+
+    scenarios.remove_file("b-3.svg")
+    write_file("b-5.svg", run_command(tray).stdout)
+    write_file("b-6.svg", run_command("{tray} --sheet 600x400").stdout)
+    write_file("b-8.svg/keep.txt", "a folder isn't a sheet\n")
+    write_file("b-10.svg", "<svg>\n<title>120x80x40 mm inside, sheet 10 of 12</title>\n</svg>\n")
+    result = run_command(command)
+    expect result.exit_code == 0
+    expect result.stderr.ends_with("\nLeft over from before: b-4.svg, b-7.svg, b-10.svg\n")
+  })
+}
+
+test "two runs that save the same sheets at once don't mix them" with scenarios {
+  with_tool(
+    () => check_concurrent(
+      "30x20x9 -t 3 -k 0 --sheet 60x60 -o box.svg",
+      "30x20x10 -t 3 -k 0 --sheet 60x60 -o box.svg",
+    )
+  )
+}
+
+test "a drawing that's saved during another run isn't replaced by its sheet" with scenarios {
+  has_earlier_sheets = each(false, true)
+  sheets = "30x20x9 -t 3 -k 0 --sheet 60x60 -o box.svg"
+  with_tool(() => {
+    if has_earlier_sheets { expect run_command(sheets).exit_code == 0 }
+    check_concurrent(sheets, "30x20x10 -t 3 -k 0 -o box-2.svg")
   })
 }

@@ -1,5 +1,5 @@
-// Looks for a way to save a sheet by typing the same job differently.
-import server/scenarios { run_command }
+// How many sheets a job takes, and whether typing it differently would save one.
+import server/scenarios { read_file, run_command }
 import ./order { Style }
 import ./tool { with_tool }
 
@@ -39,5 +39,65 @@ test "no split into runs of up to 12 copies saves a sheet" (
 
     expect runs == fewest[1..13]
     expect job.sheets(many, options) <= fewest[many]
+  })
+}
+
+const drawer = "400x280x50 -t 3 -k 0.15 --lid lift --columns 5 --rows 3 --sheet 600x400"
+
+test "a drawer tray takes four sheets along the grain, and three if it may turn" with scenarios {
+  with_tool(() => {
+    upright = run_command("{drawer} --keep-grain -o tray.svg")
+    expect upright.exit_code == 0 and upright.stdout == ""
+    expect upright.stderr.contains("Sheets: 4 of 600 x 400 mm.")
+    expect not upright.stderr.contains("Left over")
+    fourth = read_file("tray-4.svg") else panic("there's no fourth sheet")
+
+    turned = run_command("{drawer} -o tray.svg")
+    expect turned.exit_code == 0 and turned.stdout == ""
+    expect turned.stderr.ends_with("\nLeft over from before: tray-4.svg\n")
+    expect read_file("tray-4.svg") == fourth and read_file("tray.svg") is none
+    for number in 1..=3 {
+      expect read_file("tray-{number}.svg")?.contains("kerf, sheet {number} of 3</title>") == true
+    }
+  })
+}
+
+test "the sheets are no more than the workshop expects" with scenarios {
+  (arguments, total) = each(
+    ("120x80x30 --sheet 92.45x132.45", "Sheets: 3 of 92.45 x 132.45 mm."),
+    (
+      "120x80x40 --lid slide --columns 3 --rows 2 --copies 12 --sheet 600x400",
+      "Sheets: 4 of 600 x 400 mm.",
+    ),
+  )
+
+  with_tool(() => {
+    result = run_command("{arguments} -t 3 -k 0.15 -o tray.svg")
+    expect result.exit_code == 0 and result.stdout == "" and result.stderr.contains(total)
+  })
+}
+
+test "the order of the sheet's sides doesn't cost a sheet" with scenarios {
+  (width, height) = each((600, 400), (400, 600))
+  with_tool(() => {
+    result = run_command(
+      "190x160x100 -t 3 -k 0.15 --lid slide -c 3 -r 2 --sheet {width}x{height} -o box.svg"
+    )
+
+    expect result.exit_code == 0 and result.stderr.contains("Sheets: 1 of {width} x {height} mm.")
+    expect read_file("box-1.svg")?.contains("width=\"{width}mm\" height=\"{height}mm\"") == true
+  })
+}
+
+test "copies take no more sheets together than they would in two runs" with scenarios {
+  (arguments, count) = each(
+    ("210x170x90 --lid lift --copies 2", 2),
+    ("80x50x80 --lid closed --copies 12", 2),
+    ("80x120x90 --rows 2 --keep-grain --copies 13", 4),
+  )
+
+  with_tool(() => {
+    result = run_command("{arguments} -t 3 -k 0.15 --sheet 600x400 -o box.svg")
+    expect result.exit_code == 0 and result.stderr.contains("Sheets: {count} of 600 x 400 mm.")
   })
 }

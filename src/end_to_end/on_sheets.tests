@@ -1,7 +1,8 @@
-// Runs the command with --sheet, and compares the files that it saves with the plain drawing.
+// What --sheet puts on each sheet, and what it refuses. thrift.tests looks at how many sheets a job
+// takes, and folder.tests at how they're saved.
 import server/scenarios { CommandResult, read_file, run_command }
 import ./order { Order, typed }
-import ./tool { listed_parts, with_tool }
+import ./tool { listed_parts, refusal, with_tool }
 import ./workshop { Bounds, Drawing, Drawn, micrometre }
 
 // In hundredths of the smallest sheet that takes every part.
@@ -10,7 +11,7 @@ type FewCopies = Int where 1 <= it <= 4
 
 data Job { order: Order, copies: FewCopies, slack: [Slack; 2], is_upright: Bool }
 
-// What came of a job. `plain` is what's drawn without --sheet.
+// What came of a job. `plain` is what's drawn without --sheet, to compare the sheets with.
 data Outcome { plain: Drawing, width: Int, height: Int, sheets: List<Drawing>, stderr: Text }
 
 fn Job.spacing(self) -> Int { 3000 * micrometre + @order.kerf() }
@@ -150,4 +151,60 @@ test "each sheet's line has the letters of the parts on it, in order" (job: Job)
 
   expected.push("Sheets: {sheets.size} of {typed(width)} x {typed(height)} mm. ")
   expect stderr.contains(expected.join("")) and not stderr.contains("Drawing:")
+}
+
+test "each sheet is listed after the sizes, and a test joint with no room is left out"
+    with scenarios {
+  with_tool(() => {
+    result = run_command("50x50x50 -t 3 -k 0.15 --lid closed --sheet 62.45x62.45 -o cube.svg")
+    expect result == CommandResult {
+      stderr: """
+        A  floor
+        B  front
+        C  back
+        D  left
+        E  right
+        F  top
+        Inside: 50 x 50 x 50 mm
+        Outside: 56 x 56 x 56 mm
+        Sheet 1: A
+        Sheet 2: B
+        Sheet 3: C
+        Sheet 4: D
+        Sheet 5: E
+        Sheet 6: F
+        Sheets: 6 of 62.45 x 62.45 mm. Engrave the blue lines, then cut the red.
+        No room for the test joint: use --test-only.
+
+        """,
+    }
+  })
+}
+
+test "a part that can't fit is named, and nothing is written" with scenarios {
+  with_tool(() => {
+    expect run_command("120x80x30 -t 3 -k 0.15 --sheet 132.449x92.45 -o tray.svg")
+      == refusal(1, "floor doesn't fit: this box needs a sheet of 132.45 x 92.45 mm")
+    expect run_command("30x40x90 -t 3 -k 0 --copies 2 --sheet 90x60 --keep-grain -o tray.svg")
+      == refusal(1, "front doesn't fit: this box needs a sheet of 52 x 99 mm")
+    expect read_file("tray-1.svg") is none
+  })
+}
+
+test "with --test-only, just the joint has to fit" with scenarios {
+  with_tool(() => {
+    expect run_command("300x200x90 -t 3 -k 0 --test-only --copies 9 --sheet 36x39").stderr == """
+      Sheet 1: test joint
+      Sheets: 1 of 36 x 39 mm. Engrave the blue lines, then cut the red.
+
+      """
+    expect run_command("300x200x90 -t 3 -k 0 --test-only --sheet 36x38.999 -o joint.svg")
+      == refusal(1, "the test joint doesn't fit on one sheet")
+  })
+}
+
+test "--keep-grain does nothing without --sheet" with scenarios {
+  with_tool(() => {
+    expect run_command("30x20x9 -t 3 -k 0 --keep-grain") == run_command("30x20x9 -t 3 -k 0")
+  })
 }
