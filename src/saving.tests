@@ -1,7 +1,8 @@
 import file_details
 import system { FakeDisk }
+import ./fake_files { fake_sheet }
 
-fn sheet(age: Str, number: Size) -> Text { "<title>{age}, sheet {number} of 3</title>" }
+fn sheet(age: Str, number: Size) -> Text { fake_sheet(age, "{number}", 3) }
 
 const new_sheets: List<Text> = [sheet("new", 1), sheet("new", 2), sheet("new", 3)]
 const old_sheets: List<Text> = [sheet("old", 1), sheet("old", 3)]
@@ -45,7 +46,7 @@ test "sheets are left over only from a set of the same name" {
     ("tray-2-7.svg", "7"),
     ("box-8.svg", "8"),
   ] {
-    io.save("./{name}", "<title>old, sheet {number} of 9</title>")
+    io.save("./{name}", fake_sheet("old", number, 9))
   }
 
   expect save("tray.svg", new_sheets[..1]) == ["tray-3.svg", "tray-{huge}.svg"]

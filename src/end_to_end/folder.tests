@@ -4,6 +4,7 @@ import io
 import server/scenarios {
   CommandResult, check_concurrent, main_host, read_file, run_command, write_file,
 }
+import ../fake_files { fake_drawing, fake_sheet }
 import ./tool { refusal, tray, with_tool }
 
 // What has a sheet's name before the run.
@@ -25,16 +26,17 @@ type Occupants = [Occupant; 12]
 const job = "30x20x9 -t 3 -k 0 --sheet 45x40"
 const sheet_count = 3
 
-fn titled(ending: Str) -> Text { "<svg>\n<title>9x9x9 mm inside{ending}</title>\n</svg>\n" }
+// How the titles of the files that are there already begin.
+const description = "9x9x9 mm inside"
 
 fn Occupant.put(self, number: Int) {
   name = "b-{number}.svg"
-  sheet = titled(", sheet {number} of 20")
+  sheet = fake_sheet(description, "{number}", 20)
   match self {
     :nothing => {}
     :sheet | :read_only_sheet | :unreadable_sheet => write_file(name, sheet)
-    :renamed_sheet => write_file(name, titled(", sheet 1{number} of 200"))
-    :drawing | :read_only_drawing => write_file(name, titled(""))
+    :renamed_sheet => write_file(name, fake_sheet(description, "1{number}", 200))
+    :drawing | :read_only_drawing => write_file(name, fake_drawing(description))
     :empty_file => write_file(name, "")
     :folder => write_file("{name}/keep.txt", sheet)
     :link_to_sheet => write_file("linked-{number}", sheet)
@@ -202,7 +204,7 @@ test "every old sheet that's left over is named, even after a gap" with scenario
   command = "{tray} --sheet 140x140 -o b.svg"
   with_tool(() => {
     expect run_command("{command} --copies 3").stderr.contains("Sheets: 6 of")
-    write_file("b-7.svg", "<svg>\n<title>120x80x40 mm inside, sheet 7 of 12</title>\n</svg>\n")
+    write_file("b-7.svg", fake_sheet("120x80x40 mm inside", "7", 12))
     expect run_command(command).stderr
       .ends_with("\nLeft over from before: b-3.svg, b-4.svg, b-5.svg, b-6.svg, b-7.svg\n")
 
@@ -210,7 +212,7 @@ test "every old sheet that's left over is named, even after a gap" with scenario
     write_file("b-5.svg", run_command(tray).stdout)
     write_file("b-6.svg", run_command("{tray} --sheet 600x400").stdout)
     write_file("b-8.svg/keep.txt", "a folder isn't a sheet\n")
-    write_file("b-10.svg", "<svg>\n<title>120x80x40 mm inside, sheet 10 of 12</title>\n</svg>\n")
+    write_file("b-10.svg", fake_sheet("120x80x40 mm inside", "10", 12))
     result = run_command(command)
     expect result.exit_code == 0
     expect result.stderr.ends_with("\nLeft over from before: b-4.svg, b-7.svg, b-10.svg\n")
