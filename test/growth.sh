@@ -3,12 +3,18 @@
 # This compares processor time, so it doesn't depend on how fast or how busy the machine is.
 set -euo pipefail
 
+# Runs the program, with its standard output in box.svg, and prints the milliseconds that it took.
+milliseconds() {
+  TIMEFORMAT='%3U %3S'
+  { time "$PROGRAM" "$@" > box.svg 2> err; } 2> took || { cat err >&2; exit 1; }
+  read -r user system < <(tr -d '.,' < took)
+  echo $((10#$user + 10#$system))
+}
+
 # Prints the microseconds that a box takes for each kilobyte of its drawing.
 pace() {
-  TIMEFORMAT='%3U %3S'
-  { time "$PROGRAM" "$@" -t 0.1 -k 0.05 > box.svg 2> err; } 2> took || { cat err >&2; exit 1; }
-  read -r user system < <(tr -d '.,' < took)
-  echo $(((10#$user + 10#$system) * 1000000 / $(wc -c < box.svg)))
+  spent=$(milliseconds "$@" -t 0.1 -k 0.05) || exit 1
+  echo $((spent * 1000000 / $(wc -c < box.svg)))
 }
 
 plain=$(pace 3000x3000x3000 --finger 0 --lid closed)
@@ -29,11 +35,7 @@ expect_plain_pace 60x60x1 -c 300 -r 300            # Slots and letters all along
 
 # Prints the milliseconds that a hundred crowded trays take.
 trays() {
-  TIMEFORMAT='%3U %3S'
-  { time "$PROGRAM" 400x280x50 -t 3 -k 0.15 -c 20 -r 15 --copies 100 -o trays.svg "$@" 2> err; } \
-    2> took || { cat err >&2; exit 1; }
-  read -r user system < <(tr -d '.,' < took)
-  echo $((10#$user + 10#$system))
+  milliseconds 400x280x50 -t 3 -k 0.15 -c 20 -r 15 --copies 100 -o trays.svg "$@"
 }
 
 # Drawing them takes half a second, and the search for fewer sheets mustn't make that two.
