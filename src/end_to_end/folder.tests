@@ -186,6 +186,15 @@ test "a sheet doesn't replace another box's drawing" with scenarios {
   })
 }
 
+test "a sheet's title in a comment doesn't make a drawing an earlier sheet" with scenarios {
+  with_tool(() => {
+    write_file("box-1.svg", fake_sheet(description, "1", 5))
+    write_file("box-2.svg", "<!-- {fake_sheet(description, "2", 2)} -->\n{fake_drawing("Logo")}")
+    expect run_command("{tray} --sheet 140x140 -o box.svg")
+      == refusal(3, "box-2.svg isn't an earlier sheet: move it, or use another name")
+  })
+}
+
 test "following the advice about the test joint leaves the box's sheets alone" with scenarios {
   command = "50x50x50 -t 3 -k 0.15 --lid closed --sheet 62.45x62.45"
   with_tool(() => {
@@ -216,6 +225,19 @@ test "every old sheet that's left over is named, even after a gap" with scenario
     result = run_command(command)
     expect result.exit_code == 0
     expect result.stderr.ends_with("\nLeft over from before: b-4.svg, b-7.svg, b-10.svg\n")
+  })
+}
+
+test "leftover sheets are named with their folder, and .svg is part of a set's name"
+    with scenarios {
+  with_tool(() => {
+    for (number, ending) in [("1", ""), ("3", ""), ("4", ".svg"), ("5", "")] {
+      write_file("jobs/tray-{number}{ending}", fake_sheet(description, number, 5))
+    }
+
+    result = run_command("{tray} --sheet 140x140 -o jobs/tray")
+    expect result.exit_code == 0
+    expect result.stderr.ends_with("\nLeft over from before: jobs/tray-3, jobs/tray-5\n")
   })
 }
 

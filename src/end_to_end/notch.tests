@@ -84,6 +84,16 @@ test "every other reason for refusing a box comes before the notch's" with scena
   })
 }
 
+test "a sheet that's too small is reported before the notch, but the need for -o isn't"
+    with scenarios {
+  command = "{tray} --columns 2 --notch 24x10"
+  with_tool(() => {
+    expect run_command("{command} --sheet 100x100")
+      == refusal(1, "floor doesn't fit: this box needs a sheet of 132.45 x 92.45 mm")
+    expect run_command("{command} --sheet 140x100") == run_command(command)
+  })
+}
+
 test "a notch is refused just if a divider is in its way, and otherwise changes only the front" (
   generated: Order,
   shares: [Share; 2],
