@@ -3,9 +3,9 @@
 // A job is packed in batches. First come the runs of 1, 2, 3 … copies, each on as many pages as it
 // would take by itself, and last comes the whole job. Any batch may be made up of those before it.
 import ./drawing { Copies }
-import ./outline { Rect }
 import ./packing { are_in_use, are_tight, times_placed }
 import ./page { Item, Page }
+import ./plane { Rect }
 
 const longest_run = 12
 

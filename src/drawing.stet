@@ -3,9 +3,10 @@ import ./box { Box, Part, gaps_admit_the_beam, panels_are_flat }
 import ./labels { Label, Site, Wish }
 import ./length { Length }
 import ./lettering
-import ./outline { Rect, Spot }
+import ./outline
 import ./panel { Joint, Panel }
 import ./piece { Piece, View }
+import ./plane { Rect, Spot }
 import ./space { Point, Span }
 
 pub fn pieces(box: Box, kerf: Length) -> List<Piece> {

@@ -1,6 +1,6 @@
 // Finds room on a panel for what's engraved on it.
 import ./lettering { Stroke }
-import ./outline { Rect, Spot }
+import ./plane { Rect, Spot }
 import ./region { Region }
 import ./space { Span }
 

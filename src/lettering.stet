@@ -1,5 +1,5 @@
 // A font of single strokes, since laser software often drops an SVG's text, or lacks its font.
-import ./outline { Spot }
+import ./plane { Spot }
 
 // A line to engrave, through these spots.
 pub type Stroke = List<Spot>

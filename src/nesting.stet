@@ -2,10 +2,10 @@
 import ./batching
 import ./drawing { Copies }
 import ./length { Length, show }
-import ./outline { Rect, Spot }
 import ./packing
 import ./page { Item, Page, Shape, Slot }
 import ./piece { Piece }
+import ./plane { Rect, Spot }
 import ./sheet { Placed, Sheet }
 import ./space { Span }
 

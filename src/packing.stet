@@ -1,7 +1,7 @@
 // Shares rectangles out among few pages. No one way of doing that is always the best, so it tries
 // several.
-import ./outline { Rect }
 import ./page { Item, Opening, Page, Shape, Slot }
+import ./plane { Rect }
 
 pub fn fits(item: Item, area: Rect, may_turn: Bool) -> Bool {
   Shape { width, height } = item.shape

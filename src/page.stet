@@ -1,5 +1,5 @@
 // Rectangles that share an area, and the room that's left among them.
-import ./outline { Rect }
+import ./plane { Rect }
 import ./space { Span }
 
 pub data Shape { width: Size, height: Size } where width > 0, height > 0

@@ -3,8 +3,9 @@ part flattening
 
 import ./length { Length }
 import ./lettering { Stroke }
-import ./outline { Contour, Rect, Spot }
+import ./outline { Contour }
 import ./panel { Panel, are_near, is_on_line }
+import ./plane { Rect, Spot }
 import ./space { Axis, Block, Point, Span }
 
 // Where a panel is seen from, and so which axes run to the right and down in its drawing.

@@ -1,6 +1,6 @@
 // A part of a drawing that's taken. Asking whether a rectangle meets it is quick, as long as most
 // of the rectangles that were added one after another lie near each other, as a row of holes does.
-import ./outline { Rect, Spot }
+import ./plane { Rect, Spot }
 
 // The clusters get smaller toward the end, each at most half as large as the one before.
 pub type Region { clusters: List<Cluster> }

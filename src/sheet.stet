@@ -1,7 +1,7 @@
 // Arranges pieces in rows on one sheet.
 import ./length { Length, mm }
-import ./outline { Spot }
 import ./piece { Piece }
+import ./plane { Spot }
 
 pub data Placed { piece: Piece, at: Spot }
 pub data Sheet { width: Int, height: Int, pieces: List<Placed> }

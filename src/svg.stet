@@ -1,7 +1,7 @@
 // Writes a sheet as SVG, at its true size, with a group for each piece.
 import markup
 import ./length { show }
-import ./outline { Spot }
+import ./plane { Spot }
 import ./sheet { Placed, Sheet }
 
 pub fn render(sheet: Sheet, title: Str) -> Text {

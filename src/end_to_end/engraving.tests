@@ -1,6 +1,6 @@
 // Reads what's engraved on a piece. Of the program's code, it uses only the font.
 import ../lettering
-import ../outline { Spot }
+import ../plane { Spot }
 import ./workshop { Bounds, Line }
 
 // `step` is the size of the font's grid.
