@@ -1,18 +1,18 @@
-import ./page { Side, items_of, small_area }
+import ./sheet { Side, items_of, small_area }
 
 type Sizes = List<(Side, Side)> where it.size <= 5
 type Run = Int where 1 <= it <= 12
 type FewCopies = Int where 1 <= it <= 15
 
-test "a layout changes only to save a page" (sizes: Sizes, copies: FewCopies, may_turn: Bool) {
+test "a layout changes only to save a sheet" (sizes: Sizes, copies: FewCopies, may_turn: Bool) {
   items = items_of(sizes)
   area = each(small_area, small_area.flipped())
   usual = packing.pack(repeated(items, copies), area, may_turn)
-  pages = pack(items, copies, area, may_turn)
-  expect pages.size < usual.size or pages == usual
+  sheets = pack(items, copies, area, may_turn)
+  expect sheets.size < usual.size or sheets == usual
 }
 
-test "no two runs take fewer pages, even with other options than the job's" (
+test "no two runs take fewer sheets, even with other options than the job's" (
   sizes: Sizes,
   runs: [Run; 2],
   ways: [(Bool, Bool); 2],
@@ -26,7 +26,7 @@ test "no two runs take fewer pages, even with other options than the job's" (
   expect pack(items, runs.sum(), small_area, true).size <= apart.sum()
 }
 
-test "where turned runs join up on a page more, the upright ones are used" {
+test "where turned runs join up on a sheet more, the upright ones are used" {
   items = items_of([(5, 2), (6, 3), (3, 6)])
   expect pack(items, 12, small_area, false).size == 10
   expect pack(items, 12, each(small_area, small_area.flipped()), true).size == 10

@@ -9,9 +9,9 @@ import ./box { Box, Refusal }
 import ./drawing
 import ./nesting { Stock }
 import ./options { Options }
+import ./page
 import ./piece { Piece }
 import ./saving
-import ./sheet
 import ./summary
 import ./svg
 import ./test_joint
@@ -90,10 +90,10 @@ fn draw(box: Box, options: Options) -> List<Text> {
   (parts, joint) = pieces_for(box, options)
   if options.stock() is some(stock) { return draw_sheets(parts, joint, stock, options) }
 
-  sheet = sheet.arrange(drawing.copied(parts, options.copies) + joint, options.kerf.length)
-  image = svg.render(sheet, description(options))
+  page = page.arrange(drawing.copied(parts, options.copies) + joint, options.kerf.length)
+  image = svg.render(page, description(options))
   io.save_or_print(options.out?.path(), add => add(image))
-  [summary.of_sheet(sheet)]
+  [summary.of_page(page)]
 }
 
 fn draw_sheets(
@@ -107,7 +107,7 @@ fn draw_sheets(
   if options.out is none and nests.size > 1 { fail NeedsFiles { sheet_count: nests.size } }
 
   images = List.filled_by(nests.size, index => {
-    svg.render(nests[index].sheet, title.of_sheet(description(options), index + 1, nests.size))
+    svg.render(nests[index].page, title.of_sheet(description(options), index + 1, nests.size))
   })
 
   var lines = summary.of_nests(nests, stock, part_count)

@@ -3,17 +3,17 @@ import ./batching
 import ./drawing { Copies }
 import ./length { Length, show }
 import ./packing
-import ./page { Item, Page, Shape, Slot }
+import ./page { Page, Placed }
 import ./piece { Piece }
 import ./plane { Rect, Spot }
-import ./sheet { Placed, Sheet }
+import ./sheet { Item, Shape, Sheet, Slot }
 import ./space { Span }
 
 // The sheets to cut from. Pieces may not turn on wood whose grain shows.
 pub data Stock { width: Length, height: Length, may_turn: Bool }
 
-// A sheet, and the index of each piece's part. The test joint's indexes follow the parts'.
-pub data Nest { sheet: Sheet, indexes: List<Size> }
+// A sheet's page, and the index of each piece's part. The test joint's indexes follow the parts'.
+pub data Nest { page: Page, indexes: List<Size> }
 
 pub type Misfit = part(name: Text, needed_width: Int, needed_height: Int) | test_joint
 
@@ -48,7 +48,7 @@ pub fn nest(
 
   // No sheet is empty. Cuts have 3 mm and a kerf between them and any other piece's, or the edge.
   claim if succeeds {
-    every nest in result { is_well_spaced(nest.sheet, stock, 3000 + kerf) }
+    every nest in result { is_well_spaced(nest.page, stock, 3000 + kerf) }
   }
 
   // A box is refused just if one of its parts is too large.
@@ -57,7 +57,7 @@ pub fn nest(
   }
 
   // Each piece takes the waste on its right and below it along, so items may touch.
-  spacing = sheet.spacing_for(kerf)
+  spacing = page.spacing_for(kerf)
   area = Rect { x: Span(spacing, stock.width), y: Span(spacing, stock.height) }
   count = parts.size
   pieces = parts + joint
@@ -69,17 +69,17 @@ pub fn nest(
 
   prove every index in 0..count { items[..count].count_of(items[index]) == 1 }
 
-  var pages = batching.pack(items[..count], copies, area, stock.may_turn)
-  prove if pages.size > 0 { items[..count].has(pages[0].slots[0].item) }
-  if count == 0 { pages.push(Page(area)) }
-  has_joint = add_to_first(edit pages, items[count], items[count + 1], stock.may_turn)
+  var sheets = batching.pack(items[..count], copies, area, stock.may_turn)
+  prove if sheets.size > 0 { items[..count].has(sheets[0].slots[0].item) }
+  if count == 0 { sheets.push(Sheet(area)) }
+  has_joint = add_to_first(edit sheets, items[count], items[count + 1], stock.may_turn)
   if count == 0 and not has_joint { fail Misfit.test_joint }
-  prove every page in pages { is_layout(page, pieces, stock, spacing) }
+  prove every sheet in sheets { is_layout(sheet, pieces, stock, spacing) }
 
-  numbers = copy_numbers(pages, pieces.size)
-  nests = List.filled_by(pages.size, at => drawn(pages[at], numbers[at], pieces, stock))
+  numbers = copy_numbers(sheets, pieces.size)
+  nests = List.filled_by(sheets.size, at => drawn(sheets[at], numbers[at], pieces, stock))
   prove every index in 0..count { nests.sum(nest => nest.indexes.count_of(index)) == copies } by {
-    counts_agree(nests, pages, items[index])
+    counts_agree(nests, sheets, items[index])
   }
 
   nests
@@ -89,15 +89,15 @@ fn item_for(index: Size, piece: Piece, spacing: Int) -> Item {
   Item { index, shape: Shape { width: piece.width + spacing, height: piece.height + spacing } }
 }
 
-// Whether a page is the sheet inside its top and left margins, and its items stand for pieces.
-spec fn is_layout(page: Page, pieces: [Piece], stock: Stock, spacing: Int) -> Bool {
-  Rect { x, y } = page.area
+// Whether a sheet is the stock inside its top and left margins, and its items stand for pieces.
+spec fn is_layout(sheet: Sheet, pieces: [Piece], stock: Stock, spacing: Int) -> Bool {
+  Rect { x, y } = sheet.area
   x.low == spacing
     and x.high == stock.width
     and y.low == spacing
     and y.high == stock.height
-    and page.slots.size > 0
-    and every slot in page.slots {
+    and sheet.slots.size > 0
+    and every slot in sheet.slots {
       Item { index, shape } = slot.item
       index < pieces.size
         and shape.width == pieces[index].width + spacing
@@ -106,22 +106,22 @@ spec fn is_layout(page: Page, pieces: [Piece], stock: Stock, spacing: Int) -> Bo
     }
 }
 
-proof fn counts_agree(nests: [Nest], pages: [Page], item: Item) {
-  require nests.size == pages.size
-  require every number, page in pages {
-    nests[number].indexes.count_of(item.index) == page.slots.count(slot => slot.item == item)
+proof fn counts_agree(nests: [Nest], sheets: [Sheet], item: Item) {
+  require nests.size == sheets.size
+  require every number, sheet in sheets {
+    nests[number].indexes.count_of(item.index) == sheet.slots.count(slot => slot.item == item)
   }
 
-  claim nests.sum(nest => nest.indexes.count_of(item.index)) == packing.times_placed(item, pages)
+  claim nests.sum(nest => nest.indexes.count_of(item.index)) == packing.times_placed(item, sheets)
 
-  if pages.size > 0 {
-    counts_agree(nests[..nests.size - 1], pages[..pages.size - 1], item)
+  if sheets.size > 0 {
+    counts_agree(nests[..nests.size - 1], sheets[..sheets.size - 1], item)
   }
 }
 
 spec fn Nest.shows(self, pieces: [Piece], may_turn: Bool) -> Bool {
-  @indexes.size == @sheet.pieces.size and every at, index in @indexes {
-    index < pieces.size and is_copy(@sheet.pieces[at].piece, pieces[index], may_turn)
+  @indexes.size == @page.pieces.size and every at, index in @indexes {
+    index < pieces.size and is_copy(@page.pieces[at].piece, pieces[index], may_turn)
   }
 }
 
@@ -130,11 +130,11 @@ spec fn is_copy(piece: Piece, part: Piece, may_turn: Bool) -> Bool {
   piece == renamed or (may_turn and piece.is_turned_from(renamed))
 }
 
-spec fn is_well_spaced(drawn: Sheet, stock: Stock, clearance: Int) -> Bool {
+spec fn is_well_spaced(drawn: Page, stock: Stock, clearance: Int) -> Bool {
   drawn.width == stock.width
     and drawn.height == stock.height
     and drawn.pieces.size > 0
-    and sheet.are_apart(drawn.pieces, clearance)
+    and page.are_apart(drawn.pieces, clearance)
     and every placed in drawn.pieces { drawn.holds(placed, clearance) }
 }
 
@@ -155,13 +155,13 @@ fn smallest_sheet(pieces: [Piece], may_turn: Bool, spacing: Int) -> (Int, Int) {
   (width + 2 * spacing, height + 2 * spacing)
 }
 
-fn add_to_first(edit pages: List<Page>, a: Item, b: Item, may_turn: Bool) -> Bool {
-  claim pages.size == old pages.size
-  claim every number, page in pages {
-    before = (old pages)[number]
-    page.area == before.area
-      and page.slots.size >= before.slots.size
-      and every at, slot in page.slots {
+fn add_to_first(edit sheets: List<Sheet>, a: Item, b: Item, may_turn: Bool) -> Bool {
+  claim sheets.size == old sheets.size
+  claim every number, sheet in sheets {
+    before = (old sheets)[number]
+    sheet.area == before.area
+      and sheet.slots.size >= before.slots.size
+      and every at, slot in sheet.slots {
         if at < before.slots.size {
           slot == before.slots[at]
         } else {
@@ -170,48 +170,48 @@ fn add_to_first(edit pages: List<Page>, a: Item, b: Item, may_turn: Bool) -> Boo
       }
   }
 
-  claim if result { pages.any(page => page.slots.size > 0) }
+  claim if result { sheets.any(sheet => sheet.slots.size > 0) }
   claim every item: Item {
     if item != a and item != b {
-      packing.times_placed(item, pages) == packing.times_placed(item, old pages)
+      packing.times_placed(item, sheets) == packing.times_placed(item, old sheets)
     }
   }
 
-  for number in 0..pages.size {
-    invariant pages == old pages
+  for number in 0..sheets.size {
+    invariant sheets == old sheets
 
-    if pages[number].add_pair(a, b, may_turn) { return true }
+    if sheets[number].add_pair(a, b, may_turn) { return true }
   }
 
   false
 }
 
-// Which copy of its part each slot holds, counting from the first page.
-fn copy_numbers(pages: [Page], part_count: Size) -> List<List<Size>> {
+// Which copy of its part each slot holds, counting from the first sheet.
+fn copy_numbers(sheets: [Sheet], part_count: Size) -> List<List<Size>> {
   var placed_so_far = List.filled(part_count, Size(0))
-  pages.map(page => page.slots.map(slot => {
+  sheets.map(sheet => sheet.slots.map(slot => {
     placed_so_far[slot.item.index] += 1
     placed_so_far[slot.item.index]
   }))
 }
 
-fn drawn(page: Page, numbers: [Size], pieces: [Piece], stock: Stock) -> Nest {
-  claim result.indexes == page.slots.map(slot => slot.item.index)
+fn drawn(sheet: Sheet, numbers: [Size], pieces: [Piece], stock: Stock) -> Nest {
+  claim result.indexes == sheet.slots.map(slot => slot.item.index)
   claim every spacing: Int {
-    if is_layout(page, pieces, stock, spacing) {
-      result.shows(pieces, stock.may_turn) and is_well_spaced(result.sheet, stock, spacing)
+    if is_layout(sheet, pieces, stock, spacing) {
+      result.shows(pieces, stock.may_turn) and is_well_spaced(result.page, stock, spacing)
     }
   }
 
   Nest {
-    sheet: Sheet {
+    page: Page {
       width: stock.width,
       height: stock.height,
-      pieces: List.filled_by(page.slots.size, at => {
-        placed(page.slots[at], pieces[page.slots[at].item.index], numbers[at])
+      pieces: List.filled_by(sheet.slots.size, at => {
+        placed(sheet.slots[at], pieces[sheet.slots[at].item.index], numbers[at])
       }),
     },
-    indexes: page.slots.map(slot => slot.item.index),
+    indexes: sheet.slots.map(slot => slot.item.index),
   }
 }
 

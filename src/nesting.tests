@@ -9,7 +9,7 @@ const joint = [blank("test-wall", 30, 15), blank("test-floor", 30, 15)]
 // The names on each sheet, with a kerf of 1 mm, so that cuts are 4 mm apart.
 fn names(parts: [Piece], width: Length, height: Length, may_turn: Bool) -> List<Text> {
   nest(parts, 1, joint, Stock { width, height, may_turn }, mm).map(nest => {
-    nest.sheet.pieces.map(placed => copy placed.piece.name).sorted().join(" ")
+    nest.page.pieces.map(placed => copy placed.piece.name).sorted().join(" ")
   })
 }
 
@@ -48,7 +48,7 @@ test "copies are numbered in the order of the sheets" {
     Stock { width: 32_000, height: 18_000, may_turn: true },
     mm,
   )
-  expect nests.map(nest => nest.sheet.pieces.map(placed => copy placed.piece.name))
+  expect nests.map(nest => nest.page.pieces.map(placed => copy placed.piece.name))
     == [["a", "a-copy-2"], ["a-copy-3"]]
 }
 

@@ -1,37 +1,37 @@
-import ./page { Side, free_slots, items_of, small_area }
+import ./sheet { Side, free_slots, items_of, small_area }
 import ./space { Span }
 
-test "every item is placed once, in a free spot, on the first page with room for it" (
+test "every item is placed once, in a free spot, on the first sheet with room for it" (
   sizes: List<(Side, Side)>,
   may_turn: Bool,
 ) {
   items = items_of(sizes)
-  pages = pack(items, small_area, may_turn)
-  placed = pages.flat_map(page => page.slots.map(slot => slot.item))
+  sheets = pack(items, small_area, may_turn)
+  placed = sheets.flat_map(sheet => sheet.slots.map(slot => slot.item))
   expect placed.sorted_by(item => item.index) == items
 
-  for number, page in pages {
-    expect not page.slots.is_empty()
-    var rebuilt = Page(small_area)
-    for slot in page.slots {
+  for number, sheet in sheets {
+    expect not sheet.slots.is_empty()
+    var rebuilt = Sheet(small_area)
+    for slot in sheet.slots {
       expect free_slots(rebuilt, slot.item, may_turn).has(slot)
-      expect pages[..number].all(earlier => free_slots(earlier, slot.item, may_turn).is_empty())
+      expect sheets[..number].all(earlier => free_slots(earlier, slot.item, may_turn).is_empty())
       rebuilt.add(slot)
     }
   }
 }
 
-test "allowing turns never takes more pages" (sizes: List<(Side, Side)>) {
+test "allowing turns never takes more sheets" (sizes: List<(Side, Side)>) {
   items = items_of(sizes)
   expect pack(items, small_area, true).size <= pack(items, small_area, false).size
 }
 
-test "swapping the page's sides never changes how many it takes" (sizes: List<(Side, Side)>) {
+test "swapping the sheet's sides never changes how many it takes" (sizes: List<(Side, Side)>) {
   items = items_of(sizes)
   expect pack(items, small_area.flipped(), true).size == pack(items, small_area, true).size
 }
 
-test "where every attempt with turns takes a page more, the upright one is used" {
+test "where every attempt with turns takes a sheet more, the upright one is used" {
   items = items_of([
     (4, 4),
     (3, 3),

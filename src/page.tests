@@ -1,72 +1,26 @@
-pub type Side = Int where 1 <= it <= 6
+type Kerf = Length where it <= 5 * mm
 
-pub const small_area = Rect { x: Span(2, 11), y: Span(3, 10) }
+test "every piece is on the page, with waste between its cut and any other" (
+  sizes: List<(Length, Length)>,
+  kerf: Kerf,
+) {
+  page = arrange(sizes.map(((width, height)) => Piece { name: "", width, height, cuts: [] }), kerf)
+  expect page.pieces.size == sizes.size
 
-pub fn items_of(sizes: [(Side, Side)]) -> List<Item> {
-  List.filled_by(sizes.size, index => {
-    Item { index, shape: Shape { width: sizes[index].0, height: sizes[index].1 } }
-  })
-}
-
-// Tries the item at every spot.
-pub fn free_slots(page: Page, item: Item, may_turn: Bool) -> List<Slot> {
-  var slots = List<Slot>()
-  for x in page.area.x.low..page.area.x.high {
-    for y in page.area.y.low..page.area.y.high {
-      for is_turned in [false, true] {
-        slot = Slot { item, left: x, top: y, is_turned }
-        is_free = slot.rect().x.high <= page.area.x.high
-          and slot.rect().y.high <= page.area.y.high
-          and not page.slots.any(other => other.rect().overlaps(slot.rect()))
-        if is_free and (may_turn or not is_turned) { slots.push(slot) }
-      }
+  apart = 3000 + kerf
+  for index, a in page.pieces {
+    expect a.at.x >= apart and a.at.x + a.piece.width + apart <= page.width
+    expect a.at.y >= apart and a.at.y + a.piece.height + apart <= page.height
+    for b in page.pieces[..index] {
+      expect a.at.x + a.piece.width + apart <= b.at.x
+        or b.at.x + b.piece.width + apart <= a.at.x
+        or a.at.y + a.piece.height + apart <= b.at.y
+        or b.at.y + b.piece.height + apart <= a.at.y
     }
   }
-
-  slots
 }
 
-test "wherever the others lie, an item has an opening just if there's room for it" (
-  steps: List<(Side, Side, u8)>,
-  may_turn: Bool,
-) {
-  var page = Page(small_area)
-  for index, item in items_of(steps.map(step => (step.0, step.1))) {
-    free = free_slots(page, item, may_turn)
-    openings = page.openings(item, may_turn)
-    expect openings.is_empty() == free.is_empty()
-    expect openings.all(opening => free.has(opening.slot))
-    if not free.is_empty() { page.add(free[Int(steps[index].2) % free.size]) }
-  }
-}
-
-test "a pair is added just if there's room for both, wherever the others lie" (
-  steps: List<(Side, Side, u8)>,
-  pair: [(Side, Side); 2],
-  may_turn: Bool,
-) {
-  [a, b] = items_of(pair) else panic("there are two")
-  var page = Page(small_area)
-  for index, item in items_of(steps.map(step => (step.0, step.1))) {
-    for_b = free_slots(page, b, may_turn)
-    has_room = free_slots(page, a, may_turn)
-      .any(slot => { for_b.any(other => not other.rect().overlaps(slot.rect())) })
-
-    var after = copy page
-    expect after.add_pair(a, b, may_turn) == has_room
-    expect after.slots.size == page.slots.size + if has_room { 2 } else { 0 }
-
-    free = free_slots(page, item, may_turn)
-    if not free.is_empty() { page.add(free[Int(steps[index].2) % free.size]) }
-  }
-}
-
-test "rows of equal items leave few gaps to search" {
-  var page = Page(Rect { x: Span(0, 1001), y: Span(0, 1001) })
-  for index in 0..5050 {
-    item = Item { index, shape: Shape { width: 10, height: 10 } }
-    page.add(Slot { item, left: index % 100 * 10, top: index / 100 * 10, is_turned: false })
-  }
-
-  expect page.gaps.size == 3
+test "the most pieces of the largest size can be arranged" {
+  largest = Piece { name: "", width: 10_000 * mm, height: 10_000 * mm, cuts: [] }
+  expect arrange(List.filled(100_000, largest), 0).pieces.size == 100_000
 }

@@ -1,95 +1,190 @@
-// Arranges pieces in rows on one sheet.
-import ./length { Length, mm }
-import ./piece { Piece }
-import ./plane { Spot }
+// A sheet of material as the packer sees it: the rectangles on it, and the room that's left.
+import ./plane { Rect }
+import ./space { Span }
 
-pub data Placed { piece: Piece, at: Spot }
-pub data Sheet { width: Int, height: Int, pieces: List<Placed> }
+pub data Shape { width: Size, height: Size } where width > 0, height > 0
 
-// The waste that's left between two cuts, and around the sheet's edge.
-const margin = 3 * mm
+// Something to place. The index says which it is.
+pub data Item { index: Size, shape: Shape }
 
-// The distance that cut lines keep, since the beam burns half a kerf on each side of them.
-pub fn spacing_for(kerf: Length) -> Int { margin + kerf }
+pub data Slot { item: Item, left: Size, top: Size, is_turned: Bool }
 
-// Puts the tallest pieces first, each in the first row that has room for it.
-pub fn arrange(take pieces: List<Piece>, kerf: Length) -> Sheet {
-  // Every piece is placed once. Its cuts have 3 mm and a kerf between them and any other piece's,
-  // or the sheet's edge, which leaves at least 3 mm of waste.
-  claim is_permutation(result.pieces.map(placed => placed.piece), old pieces)
-  claim every placed in result.pieces { result.holds(placed, 3000 + kerf) }
-  claim are_apart(result.pieces, 3000 + kerf)
+pub fn Slot.rect(self) -> Rect {
+  Shape { width, height } = @item.shape
+  (across, down) = if @is_turned { (height, width) } else { (width, height) }
+  Rect { x: Span(@left, @left + across), y: Span(@top, @top + down) }
+}
 
-  spacing = spacing_for(kerf)
-  row_width = pleasing_width(pieces, spacing)
-  pieces.sort_by(piece => -piece.height)
+// The same item in the flipped rectangle. It gets there by a turn, and is never mirrored.
+pub fn Slot.flipped(self) -> Slot {
+  Slot { item: @item, left: @top, top: @left, is_turned: not @is_turned }
+}
 
-  var sheet = Sheet { width: 0, height: spacing, pieces: [] }
-  var row_ends = List<Spot>()
-  spec sorted = pieces
-  spec var tallest = if pieces.size > 0 { Int(pieces[0].height) } else { 0 }
-  for index, piece in take pieces {
-    invariant sheet.pieces.map(placed => placed.piece) == sorted[..index]
-    invariant every later in index..sorted.size { sorted[later].height <= tallest }
-    invariant sheet.height >= spacing and tallest >= 0
-    invariant every placed in sheet.pieces { sheet.holds(placed, spacing) }
+// A slot at the top left of a gap.
+pub data Opening { slot: Slot, gap: Rect }
 
-    // The end of each row has room below it for any piece that's still to come.
-    invariant every end in row_ends {
-      end.x >= spacing and end.y >= spacing and end.y + tallest + spacing <= sheet.height
-    }
+// The gaps are the largest empty rectangles. They overlap, so that no room is ever overlooked.
+pub type Sheet { pub readonly area: Rect, pub readonly slots: List<Slot>, gaps: List<Rect> }
+  claim every later, slot in @slots {
+    @area.encloses(slot.rect())
+      and every earlier in 0..later { slot.rect().is_clear_of(@slots[earlier].rect()) }
+  }
 
-    invariant every lower in 0..row_ends.size {
-      every upper in 0..lower { row_ends[upper].y + tallest + spacing <= row_ends[lower].y }
-    }
+  claim every rect: Rect {
+    if has_area(rect) { is_in_any(rect, @gaps) == @is_free(rect) }
+  }
 
-    invariant every end in row_ends {
-      every placed in sheet.pieces {
-        (placed.at.y == end.y and placed.at.x + placed.piece.width + spacing <= end.x)
-          or placed.at.y + placed.piece.height + spacing <= end.y
-          or end.y + tallest + spacing <= placed.at.y
+spec fn has_area(rect: Rect) -> Bool { rect.x.low < rect.x.high and rect.y.low < rect.y.high }
+
+spec fn is_in_any(rect: Rect, gaps: [Rect]) -> Bool {
+  any gap in gaps { gap.encloses(rect) }
+}
+
+pub spec fn Sheet.is_free(self, rect: Rect) -> Bool {
+  @area.encloses(rect) and every slot in @slots { rect.is_clear_of(slot.rect()) }
+}
+
+pub spec fn Shape.fills(self, rect: Rect, may_turn: Bool) -> Bool {
+  (across, down) = (rect.x.high - rect.x.low, rect.y.high - rect.y.low)
+  (across == @width and down == @height) or (may_turn and across == @height and down == @width)
+}
+
+// Whether there's nowhere at all to put a shape.
+pub spec fn Sheet.is_full_for(self, shape: Shape, may_turn: Bool) -> Bool {
+  every rect: Rect {
+    if shape.fills(rect, may_turn) { not @is_free(rect) }
+  }
+}
+
+pub spec fn Sheet.accepts(self, slot: Slot, item: Item, may_turn: Bool) -> Bool {
+  slot.item == item and (may_turn or not slot.is_turned) and @is_free(slot.rect())
+}
+
+pub fn Sheet.new(area: Rect) -> Sheet { Sheet { area, slots: [], gaps: [area] } }
+
+// The places for an item that are worth trying. There's one if it fits anywhere.
+pub fn Sheet.openings(self, item: Item, may_turn: Bool) -> List<Opening> {
+  claim every opening in result { @accepts(opening.slot, item, may_turn) }
+  claim if result.is_empty() { @is_full_for(item.shape, may_turn) }
+
+  var openings = List<Opening>()
+  for index, gap in @gaps {
+    invariant if openings.is_empty() {
+      every rect: Rect {
+        every tried in 0..index {
+          not (item.shape.fills(rect, may_turn) and @gaps[tried].encloses(rect))
+        }
       }
     }
 
-    spec tallest = piece.height
-    row = row_ends.find_where(end => end.x + piece.width + spacing <= row_width) else row_ends.size
-    if row == row_ends.size {
-      row_ends.push(Spot { x: spacing, y: sheet.height })
-      sheet.height += piece.height + spacing
-    }
-
-    at = row_ends[row]
-    row_ends[row].x = at.x + piece.width + spacing
-    sheet.width = max(sheet.width, row_ends[row].x)
-    sheet.pieces.push(Placed { piece, at })
+    upright = Slot { item, left: gap.x.low, top: gap.y.low, is_turned: false }
+    turned = Slot { ..upright, is_turned: true }
+    if gap.encloses(upright.rect()) { openings.push(Opening { slot: upright, gap }) }
+    if may_turn and gap.encloses(turned.rect()) { openings.push(Opening { slot: turned, gap }) }
   }
 
-  sheet
+  openings
 }
 
-pub spec fn Sheet.holds(self, placed: Placed, clearance: Int) -> Bool {
-  clearance <= placed.at.x
-    and placed.at.x + placed.piece.width + clearance <= @width
-    and clearance <= placed.at.y
-    and placed.at.y + placed.piece.height + clearance <= @height
-}
-
-pub spec fn are_apart(pieces: [Placed], clearance: Int) -> Bool {
-  every later, a in pieces {
-    every earlier in 0..later {
-      b = pieces[earlier]
-      a.at.x + a.piece.width + clearance <= b.at.x
-        or b.at.x + b.piece.width + clearance <= a.at.x
-        or a.at.y + a.piece.height + clearance <= b.at.y
-        or b.at.y + b.piece.height + clearance <= a.at.y
+pub fn Sheet.add(edit self, slot: Slot) {
+  proved require @is_free(slot.rect())
+  claim @slots == old @slots + [slot] and @area == old @area
+  claim every shape: Shape {
+    every may_turn: Bool {
+      if (old self).is_full_for(shape, may_turn) { @is_full_for(shape, may_turn) }
     }
   }
+
+  @gaps = gaps_around(slot.rect(), @gaps)
+  @slots.push(slot)
 }
 
-// A width that makes the sheet wider than it's tall, as a laser's bed is.
-fn pleasing_width(pieces: [Piece], spacing: Int) -> Int {
-  // In square millimetres, since square micrometres could overflow.
-  area = pieces.sum(piece => (piece.width + spacing) / mm * ((piece.height + spacing) / mm))
-  widest = pieces.map(piece => piece.width).max() else 0
-  max((2 * area).isqrt() * mm, widest + 2 * spacing)
+// The same layout, on a sheet whose sides are swapped.
+pub fn Sheet.flipped(self) -> Sheet {
+  claim result.area == @area.flipped() and result.slots == @slots.map(slot => slot.flipped())
+  claim every shape: Shape {
+    if @is_full_for(shape, true) { result.is_full_for(shape, true) }
+  }
+
+  slots = @slots.map(slot => slot.flipped())
+  gaps = @gaps.map(gap => gap.flipped())
+  prove every rect: Rect { is_in_any(rect, gaps) == is_in_any(rect.flipped(), @gaps) }
+
+  Sheet { area: @area.flipped(), slots, gaps }
+}
+
+// Adds both items, or neither if there's no room for the two together.
+pub fn Sheet.add_pair(edit self, a: Item, b: Item, may_turn: Bool) -> Bool {
+  claim if not result { self == old self }
+  claim if result {
+    count = (old @slots).size
+    @area == old @area
+      and @slots.size == count + 2
+      and @slots[..count] == old @slots
+      and ((@slots[count].item == a and @slots[count + 1].item == b)
+        or (@slots[count].item == b and @slots[count + 1].item == a))
+      and (may_turn or not (@slots[count].is_turned or @slots[count + 1].is_turned))
+  }
+
+  // If they fit, one is above the other or to its left, and can move to the top left of its gap.
+  for (first, second) in [(a, b), (b, a)] {
+    for opening in @openings(first, may_turn) {
+      var trial = copy self
+      trial.add(opening.slot)
+      next = trial.openings(second, may_turn).first() else continue
+      trial.add(next.slot)
+      self = trial
+      return true
+    }
+  }
+
+  false
+}
+
+fn gaps_around(taken: Rect, gaps: [Rect]) -> List<Rect> {
+  claim every rect: Rect {
+    if has_area(rect) {
+      is_in_any(rect, result) == (is_in_any(rect, gaps) and rect.is_clear_of(taken))
+    }
+  }
+
+  var left = gaps.filter(gap => gap.is_clear_of(taken))
+  for index, gap in gaps {
+    invariant every rect: Rect {
+      if has_area(rect) and is_in_any(rect, left) {
+        is_in_any(rect, gaps) and rect.is_clear_of(taken)
+      }
+    }
+
+    invariant every rect: Rect {
+      every at, other in gaps {
+        is_done = at < index or other.is_clear_of(taken)
+        if is_done and has_area(rect) and other.encloses(rect) and rect.is_clear_of(taken) {
+          is_in_any(rect, left)
+        }
+      }
+    }
+
+    if gap.is_clear_of(taken) { continue }
+    keep_largest(edit left, Rect { ..gap, x: Span(gap.x.low, taken.x.low) })
+    keep_largest(edit left, Rect { ..gap, x: Span(taken.x.high, gap.x.high) })
+    keep_largest(edit left, Rect { ..gap, y: Span(gap.y.low, taken.y.low) })
+    keep_largest(edit left, Rect { ..gap, y: Span(taken.y.high, gap.y.high) })
+  }
+
+  left
+}
+
+// Adds a gap, and leaves out any that's empty or inside another.
+fn keep_largest(edit gaps: List<Rect>, new: Rect) {
+  claim every rect: Rect {
+    if has_area(rect) {
+      is_in_any(rect, gaps) == (is_in_any(rect, old gaps) or new.encloses(rect))
+    }
+  }
+
+  if new.x.high <= new.x.low or new.y.high <= new.y.low { return }
+  if gaps.any(gap => gap.encloses(new)) { return }
+  gaps.retain(gap => not new.encloses(gap))
+  gaps.push(new)
 }

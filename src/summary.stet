@@ -5,7 +5,7 @@ import ./drawing
 import ./length { show }
 import ./lettering
 import ./nesting { Nest, Stock }
-import ./sheet { Sheet }
+import ./page { Page }
 import ./space { Axis }
 
 pub fn of_box(box: Box) -> List<Text> {
@@ -25,8 +25,8 @@ pub fn of_box(box: Box) -> List<Text> {
   lines
 }
 
-pub fn of_sheet(sheet: Sheet) -> Text {
-  "Drawing: {listed([sheet.width, sheet.height], " x ")}. {advice}"
+pub fn of_page(page: Page) -> Text {
+  "Drawing: {listed([page.width, page.height], " x ")}. {advice}"
 }
 
 // The indexes from `part_count` on are the test joint's.

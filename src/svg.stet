@@ -1,13 +1,13 @@
-// Writes a sheet as SVG, at its true size, with a group for each piece.
+// Writes a page as SVG, at its true size, with a group for each piece.
 import markup
 import ./length { show }
+import ./page { Placed, Page }
 import ./plane { Spot }
-import ./sheet { Placed, Sheet }
 
-pub fn render(sheet: Sheet, title: Str) -> Text {
-  width = show(sheet.width)
-  height = show(sheet.height)
-  groups = sheet.pieces.map(placed => group(placed))
+pub fn render(page: Page, title: Str) -> Text {
+  width = show(page.width)
+  height = show(page.height)
+  groups = page.pieces.map(placed => group(placed))
   image: Html = """
     <svg xmlns="http://www.w3.org/2000/svg" width="{width}mm" height="{height}mm" viewBox="0 0 {width} {height}" fill="none" stroke-width="0.1">
     <title>{title}</title>
@@ -21,7 +21,7 @@ pub fn render(sheet: Sheet, title: Str) -> Text {
 const cut_color = "#ff0000"
 const engraving_color = "#0000ff"
 
-// The engraving comes first, while the piece is still held by the sheet.
+// The engraving comes first, while the piece is still held by the page.
 fn group(placed: Placed) -> Html {
   Placed { piece, at } = placed
   strokes = piece.engraving.map(stroke => path_data(stroke, at))

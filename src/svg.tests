@@ -15,7 +15,7 @@ test "a piece is drawn where it was placed, in millimetres, with its engraving b
   }
 
   placed = Placed { piece: washer, at: Spot { x: 10_500, y: 3000 } }
-  expect render(Sheet { width: 22_500, height: 12_000, pieces: [placed] }, "nuts & bolts") == """
+  expect render(Page { width: 22_500, height: 12_000, pieces: [placed] }, "nuts & bolts") == """
     <svg xmlns="http://www.w3.org/2000/svg" width="22.5mm" height="12mm" viewBox="0 0 22.5 12" fill="none" stroke-width="0.1">
     <title>nuts &amp; bolts</title>
     <g id="washer">
