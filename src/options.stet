@@ -105,9 +105,8 @@ pub SheetSize is FromText {
   misfit = "must be two lengths above 0 and up to 10000 millimetres, such as 600x400"
 
   fn read(text: Str) -> SheetSize? {
-    [width, height] = text.split('x').list() else return none
-    size = SheetSize { width: try length.read(width), height: try length.read(height) }
-    if size.width > 0 and size.height > 0 { size } else { none }
+    (width, height) = try read_two_lengths(text)
+    SheetSize { width, height }
   }
 }
 
@@ -121,9 +120,16 @@ pub NotchSize is FromText {
   misfit = "must be two lengths above 0 and up to 10000 millimetres, such as 24x10"
 
   fn read(text: Str) -> NotchSize? {
-    SheetSize { width, height } = try SheetSize.read(text)
-    NotchSize { notch: Notch { width, depth: height } }
+    (width, depth) = try read_two_lengths(text)
+    NotchSize { notch: Notch { width, depth } }
   }
+}
+
+// Reads a size such as "600x400". Both lengths have to be above 0.
+fn read_two_lengths(text: Str) -> (Length, Length)? {
+  [first, second] = text.split('x').list() else return none
+  lengths = (try length.read(first), try length.read(second))
+  if lengths.0 > 0 and lengths.1 > 0 { lengths } else { none }
 }
 
 pub data Compartments { layout: Layout }
