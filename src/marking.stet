@@ -6,7 +6,7 @@ import ./outline
 import ./panel { Joint, Panel }
 import ./piece { View }
 import ./plane { Rect, Spot }
-import ./space { Point, Span }
+import ./space { Block, Point, Span }
 
 // Panels are drawn from inside the box, so the face that the laser marks is hidden.
 pub table view(part: Part) -> View {
@@ -35,82 +35,90 @@ pub fn letters(box: Box, part: Part) -> List<Label> {
   }
 
   panel = box.panel(part)
-  side = view(part)
-  field = side.flatten(panel, panel.blank.shared_with(box.inside()))
-  bays = bays(panel, side, field)
-  var wishes = List<Wish>(), own_letter = ""
+  face = Face(panel, view(part), box.inside())
+  gaps = face.view.gaps(panel)
+  cutout = box.notch_in(part) else return labels.place(wishes(box, part, face), face.field, gaps)
+
+  // The letters only move if the notch is in their way.
+  notch = face.flatten(cutout)
+  usual = labels.place(wishes(box, part, face), face.field, gaps.filter(gap => gap != notch))
+  if not usual.any(label => label.area.overlaps(notch)) { return usual }
+  labels.place(wishes(box, part, Face { ..face, notch }), face.field, gaps)
+}
+
+fn wishes(box: Box, part: Part, face: Face) -> List<Wish> {
+  var all = List<Wish>(), own_letter = ""
   for index, mate in box.parts() {
     if mate == part { own_letter = lettering.letter(index) }
     joint = box.joint(part, mate) else continue
-    wishes.push(Wish {
-      text: lettering.letter(index),
-      sites: sites_beside(joint, panel, side, field, bays),
-    })
+    all.push(Wish { text: lettering.letter(index), sites: face.sites_beside(joint) })
   }
 
-  // With its frame, this one can't be taken for a divider's, so it may reach beyond its bay.
-  wishes.push(Wish {
-    text: own_letter,
-    is_framed: true,
-    sites: sites_in(bays, field, field.y.middle()).map(site => Site { ..site, room: field.x }),
-  })
-
-  gaps = side.gaps(panel)
-  if part == :front and panel.cutouts is [cutout] {
-    // The letters only move if the notch is in their way.
-    notch = side.flatten(panel, cutout)
-    usual = labels.place(wishes, field, gaps.filter(gap => gap != notch))
-    if not usual.any(label => label.area.overlaps(notch)) { return usual }
-    add_sites_around(notch, edit wishes, bays, field)
-  }
-
-  labels.place(wishes, field, gaps)
+  all.push(Wish { text: own_letter, is_framed: true, sites: face.own_sites() })
+  all
 }
 
-// Each stretch of a panel that's between two upright seams, from left to right.
-fn bays(panel: Panel, side: View, field: Rect) -> List<Span> {
+// The marked side of a panel, as it's drawn.
+data Face {
+  panel: read Panel,
+  view: View,
+  field: Rect,          // What shows inside the box.
+  bays: List<Span>,     // The stretches between upright seams, from left to right.
+  notch: Rect? = none,  // A notch that the letters have to go round.
+}
+
+fn Face.new(panel: Panel, view: View, inside: Block) -> Face {
+  field = view.flatten(panel, panel.blank.shared_with(inside))
   seams = panel.joints.filter_map(joint => {
-    if joint.seam.along == side.down { some(side.flatten(panel, joint.seam.strip).x) } else { none }
+    if joint.seam.along == view.down { some(view.flatten(panel, joint.seam.strip).x) } else { none }
   })
 
-  outline.subtract([field.x], seams.sorted_by(span => span.low))
+  Face { panel, view, field, bays: outline.subtract([field.x], seams.sorted_by(span => span.low)) }
 }
 
-// The middle of each bay at some level, from the centre of the panel outward.
-fn sites_in(bays: [Span], field: Rect, y: Int) -> List<Site> {
-  sites = bays.map(bay => Site { spot: Spot { x: bay.middle(), y }, room: bay })
-  sites.sorted_by(site => (site.spot.x - field.x.middle()).abs())
-}
+fn Face.flatten(self, block: Block) -> Rect { @view.flatten(@panel, block) }
 
-// The first wish is for the floor's letter, and the last for the front's own. Both may go beside
-// the notch. The front's may also go under it, to one side of the floor's.
-fn add_sites_around(notch: Rect, edit wishes: [Wish], bays: [Span], field: Rect) {
-  beside = outline.subtract(bays, [notch.x])
-  halves = bays.flat_map(bay => [Span(bay.low, bay.middle()), Span(bay.middle(), bay.high)])
-  wishes[0].sites.append(sites_in(beside, field, field.y.high))
+// The framed letter goes halfway up. It may also go beside a notch, or under it, to one side of the
+// floor's letter.
+fn Face.own_sites(self) -> List<Site> {
+  level = @field.y.middle()
 
-  edit own_sites = wishes[wishes.size - 1].sites
-  own_sites.append(sites_in(beside, field, field.y.middle()))
-  own_sites.append(sites_in(halves, field, Span(notch.y.high, field.y.high).middle()))
+  // With its frame, it can't be taken for a divider's letter, so it may reach beyond its bay.
+  usual = @sites_in(@bays, level).map(site => Site { ..site, room: @field.x })
+  notch = @notch else return usual
+  halves = @bays.flat_map(bay => [Span(bay.low, bay.middle()), Span(bay.middle(), bay.high)])
+  under = @sites_in(halves, Span(notch.y.high, @field.y.high).middle())
+  usual + @sites_beside_notch(level) + under
 }
 
 // A seam's letter keeps out of line with any other divider, where it could be taken for that one's.
 // An upright seam's goes at its middle, or if that's a hole or a slot, on a finger that the panel
 // keeps.
-fn sites_beside(joint: Joint, panel: Panel, side: View, field: Rect, bays: [Span]) -> List<Site> {
-  strip = side.flatten(panel, joint.seam.strip)
+fn Face.sites_beside(self, joint: Joint) -> List<Site> {
+  strip = @flatten(joint.seam.strip)
   middle = strip.middle()
-  if joint.seam.along == side.right { return sites_in(bays, field, middle.y) }
+  if joint.seam.along == @view.right {
+    return @sites_in(@bays, middle.y) + @sites_beside_notch(middle.y)
+  }
 
   var spots: List<Spot> = [middle]
   for index in 0..joint.seam.fingers.count {
-    if joint.keeps(index) {
-      spots.push(side.flatten(panel, joint.seam.finger(index)).middle())
-    }
+    if joint.keeps(index) { spots.push(@flatten(joint.seam.finger(index)).middle()) }
   }
 
-  room = room_beside(strip.x, bays)
+  room = room_beside(strip.x, @bays)
   spots.sorted_by(spot => (spot.y - middle.y).abs()).map(spot => Site { spot, room })
+}
+
+fn Face.sites_beside_notch(self, y: Int) -> List<Site> {
+  notch = @notch else return []
+  @sites_in(outline.subtract(@bays, [notch.x]), y)
+}
+
+// The middle of each stretch at some level, from the centre of the panel outward.
+fn Face.sites_in(self, stretches: [Span], y: Int) -> List<Site> {
+  sites = stretches.map(room => Site { spot: Spot { x: room.middle(), y }, room })
+  sites.sorted_by(site => (site.spot.x - @field.x.middle()).abs())
 }
 
 // An edge's letter has the bay beside it. A divider's has as much on one side as on the other, so

@@ -27,6 +27,11 @@ pub fn Box.with_notch(self, notch: Notch) -> Box {
   Box { ..self, notch }
 }
 
+// What the notch cuts out of a part, if that's the one that has it.
+pub fn Box.notch_in(self, part: Part) -> Block? {
+  if part == :front { @cutout_for(try @notch) } else { none }
+}
+
 fn Box.cutout_for(self, notch: Notch) -> Block {
   front = @blank(:front)
   left = (@request.width - notch.width) / 2
