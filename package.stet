@@ -4,4 +4,4 @@ stet 55 sha384:26ddffcae810c9e652173bd82c143449b901fbec22662ef3d37be99e9c436ea6b
 limits src/main.stet
   // The numbered sheets go beside --out, wherever that is, and a limit can't name its folder.
   may edit anything
-  only src/main, src/saving, src/title may use files
+  only src/main, src/saving, src/earlier_sheets, src/title may use files

@@ -4,7 +4,8 @@
 // new one moves in, so the two never mix, even if the run is killed or the power fails.
 import io
 import system { FsError, Setting }
-import ./title
+import ./earlier_sheets
+import ./sheet_names { numbered }
 
 const workspace = ".fingerbox-saving"
 
@@ -17,13 +18,11 @@ data Failure { number: Size = 1, reason: FsError, is_undone: Bool = true }
 
 // Returns the earlier sheets that are left over, in order of number.
 pub fn save(out: Setting, images: [Text]) -> List<Text> {
-  // With the suffix, even a name such as "." or "trays/" is that of a file in a folder.
-  beside: Setting = "{out}-1"
-  names = List.filled_by(images.size, index => name_in_folder(out, "{index + 1}"))
+  names = List.filled_by(images.size, index => sheet_names.in_folder(out, "{index + 1}"))
   {
-    folder = io.Folder.open_to_edit("{beside.parent_folder()}")
+    folder = io.Folder.open_to_edit(sheet_names.folder_of(out))
     _lock = folder.lock()
-    left_over = sheets_beyond(images.size, folder, out)
+    left_over = earlier_sheets.beyond(images.size, folder, out)
     replace_all(folder, names, images)
     left_over
   } catch e {
@@ -43,37 +42,6 @@ pub fn save(out: Setting, images: [Text]) -> List<Text> {
     }
   }
 }
-
-fn numbered(out: Str, number: Str) -> Text {
-  stem = out.strip_suffix(".svg") else return "{out}-{number}"
-  "{stem}-{number}.svg"
-}
-
-fn name_in_folder(out: Setting, number: Str) -> Text {
-  path = numbered(out.path_text(), number)
-  path.cut_last('/').1 else path
-}
-
-// Each number that's in use is tried with this set's name, since the disk may ignore case.
-fn sheets_beyond(count: Size, folder: io.Folder, out: Setting) -> List<Text> {
-  numbers = Set.of(folder.list_names().filter_map(name => number_in(name))).keys()
-  beyond = numbers.filter(number => {
-    rank(number) > rank("{count}")
-      and (is_sheet(folder.open(name_in_folder(out, number)), number) catch _ { false })
-  })
-
-  beyond.sorted_by(number => rank(number)).map(number => numbered(out, number))
-}
-
-// It stays as text, since a name can have any number of digits.
-fn number_in(name: Str) -> Text? {
-  number = (try name.cut_last('-').1).cut('.').0
-  is_number = number.get(0) is some('1'..='9') and number.bytes.all(byte => byte.is_digit())
-  if is_number { some(number) } else { none }
-}
-
-// Without leading zeros, this puts numbers in order.
-fn rank(number: Str) -> (Size, Text) { (number.size, number) }
 
 fn replace_all(folder: io.Folder, names: [Text], images: [Text]) {
   check_replaceable(folder, names)
@@ -104,19 +72,8 @@ fn subfolder(folder: io.Folder, name: Str) -> io.Folder {
 fn check_replaceable(folder: io.Folder, names: [Text]) {
   for_each_sheet(names, index => {
     name = names[index]
-    file = folder.open(name) catch e {
-      if e.reason is :missing { return }
-      fail if e.reason is :denied | :not_file { folder.error(name, :exists) } else { e }
-    }
-
-    // A read-only file could be moved out of the way, but mustn't be.
-    _ = folder.open_to_write(name, create: false)
-    if not is_sheet(file, "{index + 1}") { fail folder.error(name, :exists) }
+    if not earlier_sheets.may_replace(folder, name, index + 1) { fail folder.error(name, :exists) }
   })
-}
-
-fn is_sheet(file: io.File, number: Str) -> Bool {
-  title.read(file) is some(text) and title.is_of_sheet(text, number)
 }
 
 fn exchange(folder: io.Folder, names: [Text], new: io.Folder, old: io.Folder) {
@@ -175,8 +132,3 @@ fn for_each_sheet(names: [Text], step: fn(Size) fails io.Error) {
 fn tidy(folder: io.Folder) {
   folder.remove_tree(workspace) catch _ {}
 }
-
-expect numbered("tray.svg", "2") == "tray-2.svg"
-expect numbered("a.svg/b.svg.svg", "10") == "a.svg/b.svg-10.svg"
-expect numbered("tray", "1") == "tray-1"
-expect numbered("tray.SVG", "1") == "tray.SVG-1"
