@@ -5,42 +5,42 @@
 import io
 import system { FsError, Setting }
 import ./earlier_sheets
-import ./sheet_names { numbered }
+import ./sheet_names
 
 const workspace = ".fingerbox-saving"
 
 // A file that has a sheet's name, but isn't an earlier sheet.
 pub data InTheWay { name: Text }
 
-// Which sheet couldn't be saved, and whether every file is as it was. The reason is `exists` for a
-// file that's in the way.
-data Failure { number: Size = 1, reason: FsError, is_undone: Bool = true }
+// Which sheet couldn't be saved and why, and whether every file is as it was.
+data Failure { number: Size, cause: Cause, is_undone: Bool = true }
+type Cause = in_the_way | disk(FsError)
 
 // Returns the earlier sheets that are left over, in order of number.
 pub fn save(out: Setting, images: [Text]) -> List<Text> {
   names = List.filled_by(images.size, index => sheet_names.in_folder(out, "{index + 1}"))
-  {
+  for_whole_set(() => {
     folder = io.Folder.open_to_edit(sheet_names.folder_of(out))
     _lock = folder.lock()
     left_over = earlier_sheets.beyond(images.size, folder, out)
     replace_all(folder, names, images)
     left_over
-  } catch e {
-    Failure { number, reason, is_undone } = match e {
-      Failure { number: taken, reason: :exists, is_undone: true } => {
-        fail InTheWay { name: numbered(out, "{taken}") }
-      }
-      Failure(failure) => failure
-      io.Error(error) => Failure { reason: error.reason }
-    }
-
-    note = if is_undone { "" } else { " (some old sheets may be in {workspace}/old)" }
-    fail io.Error {
-      path: numbered(out, "{number}") + note,
-      reason,
-      may_be_partly_done: not is_undone,
-    }
+  }) catch failure {
+    name = sheet_names.numbered(out, "{failure.number}")
+    if failure.cause == :in_the_way and failure.is_undone { fail InTheWay { name } }
+    fail failure.as_error(name)
   }
+}
+
+// If files have been left out of place, this says where they are, even if one was only in the way.
+fn Failure.as_error(self, name: Str) -> io.Error {
+  note = if @is_undone { "" } else { " (some old sheets may be in {workspace}/old)" }
+  reason: FsError = match @cause {
+    :in_the_way => :exists
+    :disk(given) => given
+  }
+
+  io.Error { path: name + note, reason, may_be_partly_done: not @is_undone }
 }
 
 fn replace_all(folder: io.Folder, names: [Text], images: [Text]) {
@@ -71,29 +71,25 @@ fn subfolder(folder: io.Folder, name: Str) -> io.Folder {
 // Fails for the first name that's taken by anything but an earlier sheet that may be written.
 fn check_replaceable(folder: io.Folder, names: [Text]) {
   for_each_sheet(names, index => {
-    name = names[index]
-    if not earlier_sheets.may_replace(folder, name, index + 1) { fail folder.error(name, :exists) }
+    if not earlier_sheets.may_replace(folder, names[index], index + 1) {
+      fail Failure { number: index + 1, cause: :in_the_way }
+    }
   })
 }
 
 fn exchange(folder: io.Folder, names: [Text], new: io.Folder, old: io.Folder) {
-  {
+  for_whole_set(() => {
     move_each(names, folder, old, name => folder.exists(name))
     check_replaceable(old, names)  // Another program may have saved one since the first look.
     sync_moves(folder)
-    move_each(names, new, folder, _ => true) catch failure {
-      // If one has been saved just now, it takes the old sheet's place.
-      if failure.reason is :exists { old.remove(names[failure.number - 1]) }
-      fail failure
+    move_each(names, new, folder, _ => true) catch Failure { number, cause: :disk(:exists), .. } {
+      // One has been saved just now, and takes the old sheet's place.
+      old.remove(names[number - 1])
+      fail Failure { number, cause: :in_the_way }
     }
 
     sync_moves(folder)
-  } catch e {
-    failure = match e {
-      Failure(failure) => failure
-      io.Error(error) => Failure { reason: error.reason }
-    }
-
+  }) catch failure {
     undo(folder, names, new, old) catch _ { fail Failure { ..failure, is_undone: false } }
     fail failure
   }
@@ -122,10 +118,16 @@ fn move_each(
   })
 }
 
-fn for_each_sheet(names: [Text], step: fn(Size) fails io.Error) {
-  for index in 0..names.size {
-    step(index) catch e { fail Failure { number: index + 1, reason: e.reason } }
-  }
+fn for_each_sheet(names: [Text], step: fn(Size) fails io.Error | Failure) {
+  for index in 0..names.size { for_sheet(index + 1, () => step(index)) }
+}
+
+// An error that isn't about any one sheet, such as the folder's, is reported as the first sheet's.
+fn for_whole_set<T>(step: fn() -> T fails io.Error | Failure) -> T { for_sheet(1, step) }
+
+// Runs a step, and puts any error from the disk down to this sheet.
+fn for_sheet<T>(number: Size, step: fn() -> T fails io.Error | Failure) -> T {
+  step() catch io.Error(error) { fail Failure { number, cause: :disk(error.reason) } }
 }
 
 // The sheets are as they should be by now, and if this fails, the next run tries again.
