@@ -14,38 +14,61 @@ pub fn is_of_sheet(title: [u8], number: Str) -> Bool {
 
 // The text of a file's first <title>. The file may be huge, so it's read only that far.
 pub fn read(file: io.File) -> List<u8>? {
-  var input = Buffer.new(), at: Size = 0
-  while skip_past("<", edit input, file, edit at) {
-    _ = input.fill(6, () => file.next_at(edit at))
-    tag = input.buffered()
-    if tag.starts_with("!--") {
-      _ = skip_past("-->", edit input, file, edit at)
-    } else if tag.strip_prefix("title")?.first() is some(next)
-        and (next == '>' or next.is_space()) {
-      _ = skip_past(">", edit input, file, edit at)
-      var text = List<u8>()
-      while input.fill(1, () => file.next_at(edit at)) > 0 {
-        byte = input.read(1)[0]
-        if byte == '<' { return text }
-        text.push(byte)
-      }
+  var input = Scanner { file, buffer: Buffer.new() }
+  while input.skip_past("<") {
+    if input.is_at("!--") {
+      _ = input.skip_past("-->")
+    } else if input.is_at_tag("title") {
+      _ = input.skip_past(">")
+      return input.read_until('<')
     }
   }
 
   none
 }
 
+// Reads a file in order, a chunk at a time. `at` is where the next chunk begins.
+type Scanner { file: read io.File, buffer: Buffer, at: Size = 0 }
+
+// Buffers this many bytes, and returns false if the file ends first.
+fn Scanner.fill(edit self, count: Size) -> Bool {
+  @buffer.fill(count, () => @file.next_at(edit @at)) >= count
+}
+
+fn Scanner.is_at(edit self, text: Str) -> Bool {
+  @fill(text.size) and @buffer.buffered().starts_with(text)
+}
+
+// The byte after the name tells <title> and <title id="t"> from <titles>.
+fn Scanner.is_at_tag(edit self, name: Str) -> Bool {
+  if not (@is_at(name) and @fill(name.size + 1)) { return false }
+  next = @buffer.buffered()[name.size]
+  next == '>' or next.is_space()
+}
+
 // Returns false if the file ends first.
-fn skip_past(mark: Str, edit input: Buffer, file: io.File, edit at: Size) -> Bool {
-  while input.fill(mark.size, () => file.next_at(edit at)) >= mark.size {
-    if input.buffered().find_bytes(mark) is some(found) {
-      input.skip(found + mark.size)
+fn Scanner.skip_past(edit self, mark: Str) -> Bool {
+  while @fill(mark.size) {
+    if @buffer.buffered().find_bytes(mark) is some(found) {
+      @buffer.skip(found + mark.size)
       return true
     }
 
     // The mark may begin in this chunk, and end in the next.
-    input.skip(input.size() - mark.size + 1)
+    @buffer.skip(@buffer.size() - mark.size + 1)
   }
 
   false
+}
+
+// The bytes before the next `end`, or none if the file ends first.
+fn Scanner.read_until(edit self, end: u8) -> List<u8>? {
+  var text = List<u8>()
+  while @fill(1) {
+    byte = @buffer.read(1)[0]
+    if byte == end { return text }
+    text.push(byte)
+  }
+
+  none
 }
