@@ -2,7 +2,7 @@
 //
 // A job is packed in batches. First come the runs of 1, 2, 3 … copies, each on as many sheets as it
 // would take by itself, and last comes the whole job. Any batch may be made up of those before it.
-import ./drawing { Copies }
+import ./copying { Copies, repeated }
 import ./packing { are_in_use, are_tight, times_placed }
 import ./plane { Rect }
 import ./sheet { Item, Sheet }
@@ -106,19 +106,6 @@ fn Job.unsplit(self, batch: Size) -> List<Sheet> {
   claim @is_draft(result, @copies_in(batch)) and are_tight(result, @may_turn)
 
   packing.pack(repeated(@items, @copies_in(batch)), @area, @may_turn)
-}
-
-fn repeated(items: [Item], copies: Size) -> List<Item> {
-  claim every item: Item { result.count_of(item) == copies * items.count_of(item) }
-
-  var all = List<Item>()
-  for index, next in items {
-    invariant every item: Item { all.count_of(item) == copies * items[..index].count_of(item) }
-
-    all.grow_by(copies, next)
-  }
-
-  all
 }
 
 fn Job.try_drafts(self, edit batches: List<List<Sheet>>, drafts: [List<Sheet>]) {

@@ -20,34 +20,6 @@ pub fn pieces(box: Box, kerf: Length) -> List<Piece> {
   box.parts().map(part => piece_for(box, part, kerf))
 }
 
-pub type Copies = Int where 1 <= it <= 100
-
-// The pieces for several boxes, with all the copies of one part before those of the next.
-pub fn copied(take pieces: List<Piece>, copies: Copies) -> List<Piece> {
-  claim result.size == old pieces.size * copies
-  claim every index, piece in result { is_copy(piece, (old pieces)[index / copies]) }
-
-  var all = List<Piece>()
-  for done, piece in take pieces {
-    invariant all.size == done * copies
-
-    // Each piece so far is a copy of the part that its position stands for.
-    invariant every index, other in all { is_copy(other, (old pieces)[index / copies]) }
-
-    first = all.size
-    all.push(piece)
-    for number in 2..copies + 1 {
-      all.push(Piece { ..all[first], name: all[first].name_of_copy(number) })
-    }
-  }
-
-  all
-}
-
-spec fn is_copy(piece: Piece, original: Piece) -> Bool {
-  piece == Piece { ..original, name: piece.name }
-}
-
 fn piece_for(box: Box, part: Part, kerf: Length) -> Piece {
   claim if box.parts().has(part) and kerf < box.request.thickness {
     result.leaves(box.panel(part), view(part), kerf)

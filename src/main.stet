@@ -6,10 +6,11 @@ import cli
 import io
 import system
 import ./box { Box, Refusal }
+import ./copying
 import ./drawing
-import ./nesting { Stock }
+import ./nesting
 import ./options { Options }
-import ./page
+import ./page { Page }
 import ./piece { Piece }
 import ./saving
 import ./summary
@@ -87,31 +88,15 @@ fn draw(box: Box, options: Options) -> List<Text> {
   // The test joint by itself never takes the place of a box's sheets.
   claim if options.test_only { saving.save never called }
 
-  (parts, joint) = pieces_for(box, options)
-  if options.stock() is some(stock) { return draw_sheets(parts, joint, stock, options) }
+  var (pages, lines) = lay_out(box, options)
+  if options.out is none and pages.size > 1 { fail NeedsFiles { sheet_count: pages.size } }
 
-  page = page.arrange(drawing.copied(parts, options.copies) + joint, options.kerf.length)
-  image = svg.render(page, description(options))
-  io.save_or_print(options.out?.path(), add => add(image))
-  [summary.of_page(page)]
-}
-
-fn draw_sheets(
-  take parts: List<Piece>,
-  joint: [Piece],
-  stock: Stock,
-  options: Options,
-) -> List<Text> {
-  part_count = parts.size
-  nests = nesting.nest(parts, options.copies, joint, stock, options.kerf.length)
-  if options.out is none and nests.size > 1 { fail NeedsFiles { sheet_count: nests.size } }
-
-  images = List.filled_by(nests.size, index => {
-    svg.render(nests[index].page, title.of_sheet(description(options), index + 1, nests.size))
+  copying.number(edit pages)
+  images = List.filled_by(pages.size, index => {
+    svg.render(pages[index], title_for(options, index + 1, pages.size))
   })
 
-  var lines = summary.of_nests(nests, stock, part_count)
-  if options.out is some(out) and not options.test_only {
+  if options.out is some(out) and options.sheet is not none and not options.test_only {
     left_over = saving.save(out.setting(), images)
     if not left_over.is_empty() { lines.push("Left over from before: {left_over.join(", ")}") }
   } else {
@@ -121,8 +106,29 @@ fn draw_sheets(
   lines
 }
 
-fn description(options: Options) -> Text {
-  "{options.size} mm inside, {options.thickness} mm sheet, {options.kerf} mm kerf"
+// The pages to draw, and the lines that describe them. Without sheets, there's just one page.
+fn lay_out(box: Box, options: Options) -> (List<Page>, List<Text>) {
+  proved require options.kerf.length < box.request.thickness
+
+  kerf = options.kerf.length
+  (parts, joint) = pieces_for(box, options)
+  stock = options.stock() else {
+    page = page.arrange(copying.repeated(parts, options.copies) + joint, kerf)
+    line = summary.of_page(page)
+    return ([page], [line])
+  }
+
+  part_count = parts.size
+  nests = nesting.nest(parts, options.copies, joint, stock, kerf)
+  lines = summary.of_nests(nests, stock, part_count)
+  var pages = List<Page>()
+  for nest in take nests { pages.push(take nest.page) }
+  (pages, lines)
+}
+
+fn title_for(options: Options, number: Size, count: Size) -> Text {
+  box = "{options.size} mm inside, {options.thickness} mm sheet, {options.kerf} mm kerf"
+  if options.sheet is none { box } else { title.of_sheet(box, number, count) }
 }
 
 fn report_error(exit_code: u8, message: Str) -> u8 {

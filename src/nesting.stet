@@ -1,6 +1,6 @@
 // Fits pieces onto the sheets that a laser takes.
 import ./batching
-import ./drawing { Copies }
+import ./copying { Copies }
 import ./length { Length, show }
 import ./packing
 import ./page { Page, Placed }
@@ -76,8 +76,7 @@ pub fn nest(
   if count == 0 and not has_joint { fail Misfit.test_joint }
   prove every sheet in sheets { is_layout(sheet, pieces, stock, spacing) }
 
-  numbers = copy_numbers(sheets, pieces.size)
-  nests = List.filled_by(sheets.size, at => drawn(sheets[at], numbers[at], pieces, stock))
+  nests = sheets.map(sheet => drawn(sheet, pieces, stock))
   prove every index in 0..count { nests.sum(nest => nest.indexes.count_of(index)) == copies } by {
     counts_agree(nests, sheets, items[index])
   }
@@ -121,13 +120,12 @@ proof fn counts_agree(nests: [Nest], sheets: [Sheet], item: Item) {
 
 spec fn Nest.shows(self, pieces: [Piece], may_turn: Bool) -> Bool {
   @indexes.size == @page.pieces.size and every at, index in @indexes {
-    index < pieces.size and is_copy(@page.pieces[at].piece, pieces[index], may_turn)
+    index < pieces.size and is_as_drawn(@page.pieces[at].piece, pieces[index], may_turn)
   }
 }
 
-spec fn is_copy(piece: Piece, part: Piece, may_turn: Bool) -> Bool {
-  renamed = Piece { ..part, name: piece.name }
-  piece == renamed or (may_turn and piece.is_turned_from(renamed))
+spec fn is_as_drawn(piece: Piece, original: Piece, may_turn: Bool) -> Bool {
+  piece == original or (may_turn and piece.is_turned_from(original))
 }
 
 spec fn is_well_spaced(drawn: Page, stock: Stock, clearance: Int) -> Bool {
@@ -186,16 +184,7 @@ fn add_to_first(edit sheets: List<Sheet>, a: Item, b: Item, may_turn: Bool) -> B
   false
 }
 
-// Which copy of its part each slot holds, counting from the first sheet.
-fn copy_numbers(sheets: [Sheet], part_count: Size) -> List<List<Size>> {
-  var placed_so_far = List.filled(part_count, Size(0))
-  sheets.map(sheet => sheet.slots.map(slot => {
-    placed_so_far[slot.item.index] += 1
-    placed_so_far[slot.item.index]
-  }))
-}
-
-fn drawn(sheet: Sheet, numbers: [Size], pieces: [Piece], stock: Stock) -> Nest {
+fn drawn(sheet: Sheet, pieces: [Piece], stock: Stock) -> Nest {
   claim result.indexes == sheet.slots.map(slot => slot.item.index)
   claim every spacing: Int {
     if is_layout(sheet, pieces, stock, spacing) {
@@ -207,16 +196,13 @@ fn drawn(sheet: Sheet, numbers: [Size], pieces: [Piece], stock: Stock) -> Nest {
     page: Page {
       width: stock.width,
       height: stock.height,
-      pieces: List.filled_by(sheet.slots.size, at => {
-        placed(sheet.slots[at], pieces[sheet.slots[at].item.index], numbers[at])
-      }),
+      pieces: sheet.slots.map(slot => placed(slot, pieces[slot.item.index])),
     },
     indexes: sheet.slots.map(slot => slot.item.index),
   }
 }
 
-fn placed(slot: Slot, part: Piece, number: Size) -> Placed {
-  piece = Piece { ..part, name: part.name_of_copy(number) }
+fn placed(slot: Slot, piece: Piece) -> Placed {
   Placed {
     piece: if slot.is_turned { piece.turned() } else { piece },
     at: Spot { x: slot.left, y: slot.top },

@@ -40,21 +40,17 @@ test "the test joint goes where both its pieces fit, and never costs a sheet" {
     == ["a a", "a test-floor test-wall"]
 }
 
-test "copies are numbered in the order of the sheets" {
-  nests = nest(
-    [blank("a", 10, 10)],
-    3,
-    joint,
-    Stock { width: 32_000, height: 18_000, may_turn: true },
-    mm,
-  )
-  expect nests.map(nest => nest.page.pieces.map(placed => copy placed.piece.name))
-    == [["a", "a-copy-2"], ["a-copy-3"]]
-}
-
 test "by itself, the test joint has to fit on one sheet" {
   expect names([], 38_000, 42_000, false) == ["test-floor test-wall"]
   expect names([], 42_000, 38_000, true) == ["test-floor test-wall"]
   expect names([], 42_000, 38_000, false) fails Misfit.test_joint
   expect names([], 38_000, 41_999, true) fails Misfit.test_joint
+}
+
+test "copies are numbered in the order of the sheets" {
+  stock = Stock { width: 32_000, height: 18_000, may_turn: true }
+  var pages = nest([blank("a", 10, 10)], 3, joint, stock, mm).map(nest => copy nest.page)
+  copying.number(edit pages)
+  expect pages.map(page => page.pieces.map(placed => copy placed.piece.name))
+    == [["a", "a-copy-2"], ["a-copy-3"]]
 }

@@ -2,7 +2,7 @@
 import cli
 import ./box { Lid, Notch, Request }
 import ./compartments { Layout }
-import ./drawing { Copies }
+import ./copying { Copies }
 import ./length { Length, Thickness, mm }
 import ./nesting { Stock }
 

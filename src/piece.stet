@@ -83,11 +83,6 @@ pub fn Piece.new(
   }
 }
 
-// The name of one of its copies, which are numbered from 1.
-pub fn Piece.name_of_copy(self, number: Size) -> Text {
-  if number == 1 { @name } else { "{@name}-copy-{number}" }
-}
-
 // The same piece, after a quarter turn clockwise.
 pub fn Piece.turned(self) -> Piece {
   claim result.is_turned_from(self)
