@@ -8,7 +8,7 @@ import system
 import ./box { Box, Refusal }
 import ./copying
 import ./drawing
-import ./nesting
+import ./nesting { Nest, Stock }
 import ./options { Options }
 import ./page { Page }
 import ./piece { Piece }
@@ -63,22 +63,21 @@ fn box_for(options: Options) -> Box {
   notch = options.notch?.notch else return plain
   plain.with_notch(notch) catch refusal {
     // A sheet that's too small is reported first.
-    if options.stock() is some(stock) {
-      (parts, joint) = pieces_for(plain, options)
-      _ = nesting.nest(parts, 1, joint, stock, options.kerf.length)
-    }
-
+    if options.stock() is some(stock) { check_fit(plain, stock, options) }
     fail refusal
   }
 }
 
-// The pieces for one box, and for the test joint.
-fn pieces_for(box: Box, options: Options) -> (List<Piece>, List<Piece>) {
+// Fails if what was asked for is too large for the sheet.
+fn check_fit(box: Box, stock: Stock, options: Options) {
   proved require options.kerf.length < box.request.thickness
 
   kerf = options.kerf.length
-  parts = if options.test_only { List<Piece>() } else { drawing.pieces(box, kerf) }
-  (parts, test_joint.pieces(box.request.thickness, kerf))
+  if options.test_only {
+    _ = nesting.nest_joint(test_joint.pieces(box.request.thickness, kerf), stock, kerf)
+  } else {
+    nesting.check_fit(drawing.pieces(box, kerf), stock, kerf)
+  }
 }
 
 // Prints or saves the drawing, and returns what there is to say about it.
@@ -88,7 +87,11 @@ fn draw(box: Box, options: Options) -> List<Text> {
   // The test joint by itself never takes the place of a box's sheets.
   claim if options.test_only { saving.save never called }
 
-  var (pages, lines) = lay_out(box, options)
+  var (pages, lines) = match options.stock() {
+    some(stock) => lay_out_sheets(box, stock, options)
+    none => lay_out_page(box, options)
+  }
+
   if options.out is none and pages.size > 1 { fail NeedsFiles { sheet_count: pages.size } }
 
   copying.number(edit pages)
@@ -106,21 +109,31 @@ fn draw(box: Box, options: Options) -> List<Text> {
   lines
 }
 
-// The pages to draw, and the lines that describe them. Without sheets, there's just one page.
-fn lay_out(box: Box, options: Options) -> (List<Page>, List<Text>) {
+// The one page that's drawn without sheets, and the line that describes it.
+fn lay_out_page(box: Box, options: Options) -> (List<Page>, List<Text>) {
   proved require options.kerf.length < box.request.thickness
 
   kerf = options.kerf.length
-  (parts, joint) = pieces_for(box, options)
-  stock = options.stock() else {
-    page = page.arrange(copying.repeated(parts, options.copies) + joint, kerf)
-    line = summary.of_page(page)
-    return ([page], [line])
+  parts = if options.test_only { List<Piece>() } else { drawing.pieces(box, kerf) }
+  joint = test_joint.pieces(box.request.thickness, kerf)
+  page = page.arrange(copying.repeated(parts, options.copies) + joint, kerf)
+  line = summary.of_page(page)
+  ([page], [line])
+}
+
+// A page for each sheet, and the lines that describe them.
+fn lay_out_sheets(box: Box, stock: Stock, options: Options) -> (List<Page>, List<Text>) {
+  proved require options.kerf.length < box.request.thickness
+
+  kerf = options.kerf.length
+  joint = test_joint.pieces(box.request.thickness, kerf)
+  nests: List<Nest> = if options.test_only {
+    [nesting.nest_joint(joint, stock, kerf)]
+  } else {
+    nesting.nest(drawing.pieces(box, kerf), options.copies, joint, stock, kerf)
   }
 
-  part_count = parts.size
-  nests = nesting.nest(parts, options.copies, joint, stock, kerf)
-  lines = summary.of_nests(nests, stock, part_count)
+  lines = summary.of_nests(nests, stock)
   var pages = List<Page>()
   for nest in take nests { pages.push(take nest.page) }
   (pages, lines)

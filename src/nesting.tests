@@ -8,9 +8,11 @@ const joint = [blank("test-wall", 30, 15), blank("test-floor", 30, 15)]
 
 // The names on each sheet, with a kerf of 1 mm, so that cuts are 4 mm apart.
 fn names(parts: [Piece], width: Length, height: Length, may_turn: Bool) -> List<Text> {
-  nest(parts, 1, joint, Stock { width, height, may_turn }, mm).map(nest => {
-    nest.page.pieces.map(placed => copy placed.piece.name).sorted().join(" ")
-  })
+  nest(parts, 1, joint, Stock { width, height, may_turn }, mm).map(nest => names_in(nest))
+}
+
+fn names_in(nest: Nest) -> Text {
+  nest.page.pieces.map(placed => copy placed.piece.name).sorted().join(" ")
 }
 
 test "exactly 3 mm and a kerf is enough, between pieces and at the edge" {
@@ -40,11 +42,15 @@ test "the test joint goes where both its pieces fit, and never costs a sheet" {
     == ["a a", "a test-floor test-wall"]
 }
 
+fn joint_alone(width: Length, height: Length, may_turn: Bool) -> Text {
+  names_in(nest_joint(joint, Stock { width, height, may_turn }, mm))
+}
+
 test "by itself, the test joint has to fit on one sheet" {
-  expect names([], 38_000, 42_000, false) == ["test-floor test-wall"]
-  expect names([], 42_000, 38_000, true) == ["test-floor test-wall"]
-  expect names([], 42_000, 38_000, false) fails Misfit.test_joint
-  expect names([], 38_000, 41_999, true) fails Misfit.test_joint
+  expect joint_alone(38_000, 42_000, false) == "test-floor test-wall"
+  expect joint_alone(42_000, 38_000, true) == "test-floor test-wall"
+  expect joint_alone(42_000, 38_000, false) fails Misfit.test_joint
+  expect joint_alone(38_000, 41_999, true) fails Misfit.test_joint
 }
 
 test "copies are numbered in the order of the sheets" {

@@ -113,32 +113,25 @@ pub fn Sheet.flipped(self) -> Sheet {
   Sheet { area: @area.flipped(), slots, gaps }
 }
 
-// Adds both items, or neither if there's no room for the two together.
-pub fn Sheet.add_pair(edit self, a: Item, b: Item, may_turn: Bool) -> Bool {
-  claim if not result { self == old self }
-  claim if result {
-    count = (old @slots).size
-    @area == old @area
-      and @slots.size == count + 2
-      and @slots[..count] == old @slots
-      and ((@slots[count].item == a and @slots[count + 1].item == b)
-        or (@slots[count].item == b and @slots[count + 1].item == a))
-      and (may_turn or not (@slots[count].is_turned or @slots[count + 1].is_turned))
+// A slot for each item, in either order, or none if there's no room for the two together.
+pub fn Sheet.room_for_pair(self, pair: [Item; 2], may_turn: Bool) -> [Slot; 2]? {
+  claim if result is some(slots) {
+    slots[1].rect().is_clear_of(slots[0].rect())
+      and ((@accepts(slots[0], pair[0], may_turn) and @accepts(slots[1], pair[1], may_turn))
+        or (@accepts(slots[0], pair[1], may_turn) and @accepts(slots[1], pair[0], may_turn)))
   }
 
   // If they fit, one is above the other or to its left, and can move to the top left of its gap.
-  for (first, second) in [(a, b), (b, a)] {
+  for (first, second) in [(pair[0], pair[1]), (pair[1], pair[0])] {
     for opening in @openings(first, may_turn) {
       var trial = copy self
       trial.add(opening.slot)
       next = trial.openings(second, may_turn).first() else continue
-      trial.add(next.slot)
-      self = trial
-      return true
+      return some([opening.slot, next.slot])
     }
   }
 
-  false
+  none
 }
 
 fn gaps_around(taken: Rect, gaps: [Rect]) -> List<Rect> {

@@ -40,7 +40,7 @@ test "wherever the others lie, an item has an opening just if there's room for i
   }
 }
 
-test "a pair is added just if there's room for both, wherever the others lie" (
+test "a pair gets two slots just if there's room for both, wherever the others lie" (
   steps: List<(Side, Side, u8)>,
   pair: [(Side, Side); 2],
   may_turn: Bool,
@@ -52,9 +52,7 @@ test "a pair is added just if there's room for both, wherever the others lie" (
     has_room = free_slots(sheet, a, may_turn)
       .any(slot => { for_b.any(other => not other.rect().overlaps(slot.rect())) })
 
-    var after = copy sheet
-    expect after.add_pair(a, b, may_turn) == has_room
-    expect after.slots.size == sheet.slots.size + if has_room { 2 } else { 0 }
+    expect (sheet.room_for_pair([a, b], may_turn) is not none) == has_room
 
     free = free_slots(sheet, item, may_turn)
     if not free.is_empty() { sheet.add(free[Int(steps[index].2) % free.size]) }

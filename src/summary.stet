@@ -29,22 +29,19 @@ pub fn of_page(page: Page) -> Text {
   "Drawing: {listed([page.width, page.height], " x ")}. {advice}"
 }
 
-// The indexes from `part_count` on are the test joint's.
-pub fn of_nests(nests: [Nest], stock: Stock, part_count: Size) -> List<Text> {
-  var lines = List<Text>(), has_joint = false
+pub fn of_nests(nests: [Nest], stock: Stock) -> List<Text> {
+  var lines = List<Text>()
   for number, nest in nests {
-    parts = nest.indexes.filter(index => index < part_count).sorted()
-    var contents = parts.map(index => lettering.letter(index))
-    if parts.size < nest.indexes.size {
-      contents.push("test joint")
-      has_joint = true
-    }
-
+    var contents = nest.parts.sorted().map(index => lettering.letter(index))
+    if nest.has_joint { contents.push("test joint") }
     lines.push("Sheet {number + 1}: {contents.join(", ")}")
   }
 
   lines.push("Sheets: {nests.size} of {listed([stock.width, stock.height], " x ")}. {advice}")
-  if not has_joint { lines.push("No room for the test joint: use --test-only.") }
+  if not nests.any(nest => nest.has_joint) {
+    lines.push("No room for the test joint: use --test-only.")
+  }
+
   lines
 }
 

@@ -9,7 +9,9 @@ import ./space { Block, Span }
 
 const finger_count = 5
 
-pub fn pieces(thickness: Thickness, kerf: Length) -> List<Piece> {
+pub type TestJoint = [Piece; 2]
+
+pub fn pieces(thickness: Thickness, kerf: Length) -> TestJoint {
   finger_width = max(2 * thickness, 6 * mm)
   edge = Span(0, finger_count * finger_width)
   joined = Span(-thickness, 0)
