@@ -1,7 +1,7 @@
 import ./sheet { Side, items_of, small_area }
 
 type Sizes = List<(Side, Side)> where it.size <= 5
-type Run = Int where 1 <= it <= 12
+type RunSize = Int where 1 <= it <= 12
 type FewCopies = Int where 1 <= it <= 15
 
 test "a layout changes only to save a sheet" (sizes: Sizes, copies: FewCopies, may_turn: Bool) {
@@ -14,7 +14,7 @@ test "a layout changes only to save a sheet" (sizes: Sizes, copies: FewCopies, m
 
 test "no two runs take fewer sheets, even with other options than the job's" (
   sizes: Sizes,
-  runs: [Run; 2],
+  runs: [RunSize; 2],
   ways: [(Bool, Bool); 2],
 ) {
   items = items_of(sizes)
