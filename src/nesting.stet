@@ -1,11 +1,11 @@
 // Fits pieces onto the sheets that a laser takes.
-import ./batching
 import ./copying { Copies }
 import ./length { Length, show }
 import ./packing
 import ./page { Page, Placed }
 import ./piece { Piece }
 import ./plane { Rect, Spot }
+import ./search
 import ./sheet { Item, Shape, Sheet, Slot }
 import ./space { Span }
 import ./test_joint { TestJoint }
@@ -57,7 +57,7 @@ pub fn nest(
   items = List.filled_by(parts.size, index => item_for(parts, index, spacing))
   prove every index in 0..parts.size { items.count_of(items[index]) == 1 }
 
-  sheets = batching.pack(items, copies, stock.area(spacing), stock.may_turn)
+  sheets = search.pack(items, copies, stock.area(spacing), stock.may_turn)
   var nests = sheets.map(sheet => drawn(sheet, parts, stock))
   for at, sheet in sheets {
     if nests[at].add_joint(joint, sheet, stock.may_turn, spacing) { break }

@@ -1,5 +1,5 @@
-// Shares rectangles out among few sheets. No one way of doing that is always the best, so it tries
-// several.
+// Shares rectangles out among few sheets, by putting each on the first that has room. No one order
+// of doing that is always the best, so it tries several.
 import ./plane { Rect }
 import ./sheet { Item, Opening, Shape, Sheet, Slot }
 
@@ -40,21 +40,27 @@ spec fn is_packing(sheets: [Sheet], items: [Item], area: Rect, may_turn: Bool) -
     and every item: Item { times_placed(item, sheets) == items.count_of(item) }
 }
 
-// Each item has to fit on an empty sheet.
+// Each item has to fit on an empty sheet. Of attempts that take as many sheets, the first is used.
 pub fn pack(items: [Item], area: Rect, may_turn: Bool) -> List<Sheet> {
   claim is_packing(result, items, area, may_turn)
   claim every sheet in result {
     every slot in sheet.slots { items.has(slot.item) }
   }
 
-  sheets = pack_as_given(items, area, may_turn)
-  if not may_turn { return sheets }
+  var best: List<Sheet>? = none
+  for order in Order.all {
+    sorted = items.sorted_by(item => order.rank(item.shape))
+    for aim in Aim.all {
+      sheets = tightened(one_on_each(sorted, area, may_turn, aim), area, may_turn, aim)
+      if sheets.size <= 1 { return sheets }  // Nothing could beat that.
+      if best is none or (best is some(fewest) and sheets.size < fewest.size) { best = sheets }
+    }
+  }
 
-  // If items may turn, a layout for the sheet's sides the other way round serves just as well.
-  other = pack_as_given(items, area.flipped(), true)
-  if other.size < sheets.size { flipped(other) } else { sheets }
+  best else panic("there's been an attempt")
 }
 
+// The same layout, for sheets whose sides are swapped.
 pub fn flipped(sheets: [Sheet]) -> List<Sheet> {
   claim every area: Rect {
     if are_in_use(sheets, area, true) { are_in_use(result, area.flipped(), true) }
@@ -65,27 +71,6 @@ pub fn flipped(sheets: [Sheet]) -> List<Sheet> {
   claim result.size == sheets.size
 
   sheets.map(sheet => sheet.flipped())
-}
-
-fn pack_as_given(items: [Item], area: Rect, may_turn: Bool) -> List<Sheet> {
-  claim is_packing(result, items, area, may_turn)
-
-  sheets = best_attempt(items, area, may_turn)
-  if not may_turn or not items.all(item => fits(item, area, false)) { return sheets }
-
-  // A turn that looked good at the time can cost a sheet later, so also start from no turns at all.
-  upright = tightened(best_attempt(items, area, false), area, true, :snug)
-  if upright.size < sheets.size { upright } else { sheets }
-}
-
-pub proof fn turns_never_cost_a_sheet(items: [Item], area: Rect) {
-  claim if items.all(item => fits(item, area, false)) {
-    pack(items, area, true).size <= pack(items, area, false).size
-  }
-}
-
-pub proof fn swapping_sides_saves_nothing(items: [Item], area: Rect) {
-  claim pack(items, area, true).size == pack(items, area.flipped(), true).size
 }
 
 // Which items go first.
@@ -121,22 +106,6 @@ fn Aim.choose(self, sheet: Sheet, item: Item, may_turn: Bool) -> Slot? {
   }
 
   sheet.openings(item, may_turn).min_by(opening => @rank(opening))?.slot
-}
-
-fn best_attempt(items: [Item], area: Rect, may_turn: Bool) -> List<Sheet> {
-  claim is_packing(result, items, area, may_turn)
-
-  var best: List<Sheet>? = none
-  for order in Order.all {
-    sorted = items.sorted_by(item => order.rank(item.shape))
-    for aim in Aim.all {
-      sheets = tightened(one_on_each(sorted, area, may_turn, aim), area, may_turn, aim)
-      if sheets.size <= 1 { return sheets }  // Nothing could beat that.
-      if best is none or (best is some(fewest) and sheets.size < fewest.size) { best = sheets }
-    }
-  }
-
-  best else panic("there's been an attempt")
 }
 
 fn one_on_each(items: [Item], area: Rect, may_turn: Bool, aim: Aim) -> List<Sheet> {

@@ -1,12 +1,8 @@
 import ./sheet { Side, free_slots, items_of, small_area }
 import ./space { Span }
 
-test "every item is placed once, in a free spot, on the first sheet with room for it" (
-  sizes: List<(Side, Side)>,
-  may_turn: Bool,
-) {
-  items = items_of(sizes)
-  sheets = pack(items, small_area, may_turn)
+// Each item is placed once, in a free spot, on the first sheet with room for it.
+pub fn expect_tight_packing(sheets: [Sheet], items: [Item], may_turn: Bool) {
   placed = sheets.flat_map(sheet => sheet.slots.map(slot => slot.item))
   expect placed.sorted_by(item => item.index) == items
 
@@ -21,34 +17,12 @@ test "every item is placed once, in a free spot, on the first sheet with room fo
   }
 }
 
-test "allowing turns never takes more sheets" (sizes: List<(Side, Side)>) {
+test "every item is placed once, in a free spot, on the first sheet with room for it" (
+  sizes: List<(Side, Side)>,
+  may_turn: Bool,
+) {
   items = items_of(sizes)
-  expect pack(items, small_area, true).size <= pack(items, small_area, false).size
-}
-
-test "swapping the sheet's sides never changes how many it takes" (sizes: List<(Side, Side)>) {
-  items = items_of(sizes)
-  expect pack(items, small_area.flipped(), true).size == pack(items, small_area, true).size
-}
-
-test "where every attempt with turns takes a sheet more, the upright one is used" {
-  items = items_of([
-    (4, 4),
-    (3, 3),
-    (3, 3),
-    (5, 3),
-    (5, 4),
-    (5, 3),
-    (5, 3),
-    (3, 4),
-    (5, 4),
-    (4, 3),
-    (4, 4),
-    (4, 3),
-  ])
-
-  expect best_attempt(items, small_area, true).size == 4
-  expect pack(items, small_area, true).size == 3
+  expect_tight_packing(pack(items, small_area, may_turn), items, may_turn)
 }
 
 test "an item that only fits one way round is turned" {

@@ -1,7 +1,18 @@
-// Packs several copies of a set of items, on no more sheets than separate runs would take.
+// The search for a layout that takes few sheets.
 //
-// It lays out the runs of 1, 2, 3 … copies, each on as many sheets as it would take by itself, and
-// last the whole job. Any run may be made up of those before it.
+// Packing is greedy, so a turn that looked good at the time can cost a sheet later, and so can the
+// order of the sheet's sides, or packing many copies at once. Nobody should be able to save a sheet
+// by typing the job differently, so these are all tried, in this order:
+//
+// 1. All the copies together, on the sheet as it was typed: with turns, and then without.
+// 2. The same, with the sheet's sides swapped.
+// 3. What --keep-grain would give, which may be joined from smaller runs: on the wide sheet, and
+//    then on the tall one.
+// 4. Smaller runs, joined up.
+//
+// A later layout only replaces an earlier one if it saves a sheet, so the first wins a tie. If no
+// turns are allowed, there's just 1 and 4. The smaller runs are laid out by this same search, so it
+// works on a list of them: 1, 2, 3 … copies, and last the whole job.
 import ./copying { Copies, repeated }
 import ./packing { are_in_use, are_tight, times_placed }
 import ./plane { Rect }
@@ -20,13 +31,18 @@ pub fn pack(items: [Item], copies: Copies, area: Rect, may_turn: Bool) -> List<S
   }
 
   job = Job { items, copies, area, may_turn }
-  if not may_turn { return whole_job(job.upright()) }
-  if is_wide(area) { return whole_job(job.turning()) }
+  if not may_turn { return whole_job(job.with_joins(job.together())) }
 
-  // The search is always on the wide sheet, so the count is the same either way round.
-  usual = packing.pack(repeated(items, copies), area, may_turn)
-  wide = whole_job(Job { ..job, area: area.flipped() }.turning())
-  if wide.size < usual.size { packing.flipped(wide) } else { usual }
+  swapped = Job { ..job, area: area.flipped() }
+  (as_typed, as_swapped) = (job.trials(), swapped.trials())
+  if is_wide(area) { return whole_job(job.best_runs(as_typed, as_swapped)) }
+
+  // Drafts may tighten differently on a tall sheet. So the choice is always made for the wide one,
+  // and the count is the same either way round. The sheet as it was typed still wins a tie.
+  wide = whole_job(swapped.best_runs(as_swapped, as_typed))
+  var best = as_typed[as_typed.size - 1].together
+  keep_fewer(edit best, packing.flipped(wide))
+  best
 }
 
 pub proof fn turns_never_cost_a_sheet(items: [Item], copies: Copies, area: Rect) {
@@ -37,8 +53,6 @@ pub proof fn turns_never_cost_a_sheet(items: [Item], copies: Copies, area: Rect)
 
 pub proof fn swapping_sides_saves_nothing(items: [Item], copies: Copies, area: Rect) {
   claim pack(items, copies, area, true).size == pack(items, copies, area.flipped(), true).size
-
-  packing.swapping_sides_saves_nothing(repeated(items, copies), area)
 }
 
 // Both orders of a sheet's sides have to agree on which is the wide one, unless they're the same.
@@ -65,34 +79,47 @@ fn Job.together(self) -> List<Run> {
   claim @are_runs(result)
 
   @run_sizes().map(copies => {
-    Run { copies, sheets: packing.pack(repeated(@items, copies), @area, @may_turn) }
+    Run { copies, sheets: packing.pack(repeated(copy @items, copies), @area, @may_turn) }
   })
 }
 
-// The runs of a job that allows no turns.
-fn Job.upright(self) -> List<Run> { @with_joins(@together()) }
+// What one order of the sheet's sides gives for a run, with turns and without.
+data Trial {
+  copies: Copies,
+  together: List<Sheet>,  // The best with all the copies packed together.
+  upright: List<Sheet>?,  // What --keep-grain would give, if every item fits without a turn.
+}
 
-// The runs of one that does.
-fn Job.turning(self) -> List<Run> {
+fn Job.trials(self) -> List<Trial> {
+  proved require @may_turn
+
+  var trials = @together().map(run => {
+    Trial { copies: run.copies, together: run.sheets, upright: none }
+  })
+
+  unturned = Job { ..self, may_turn: false }
+  if not unturned.fits() { return trials }
+
+  runs = unturned.together()
+  for at, run in runs { keep_fewer(edit trials[at].together, @tightened(run.sheets)) }
+  for at, run in unturned.with_joins(runs) { trials[at].upright = run.sheets }
+  trials
+}
+
+// Chooses among the trials on this job's sheet, and those with its sides swapped.
+fn Job.best_runs(self, own: [Trial], swapped: [Trial]) -> List<Run> {
   proved require @may_turn
   claim @are_runs(result) and beat_every_split(result, result.size)
 
-  var runs = @together()
+  @with_joins(List.filled_by(own.size, at => @best_of(own[at], swapped[at])))
+}
 
-  // Runs without turns may join up on fewer sheets than those with them.
-  along = Job { ..self, may_turn: false }
-  across = Job { ..along, area: @area.flipped() }
-  if along.fits() {
-    for at, run in along.upright() { @keep_fewer(edit runs[at].sheets, run.sheets) }
-  }
-
-  if across.fits() {
-    for at, run in across.upright() {
-      @keep_fewer(edit runs[at].sheets, packing.flipped(run.sheets))
-    }
-  }
-
-  @with_joins(runs)
+fn Job.best_of(self, own: Trial, swapped: Trial) -> Run {
+  var sheets = own.together
+  keep_fewer(edit sheets, packing.flipped(swapped.together))
+  if own.upright is some(draft) { @try_draft(edit sheets, draft) }
+  if swapped.upright is some(draft) { @try_draft(edit sheets, packing.flipped(draft)) }
+  Run { copies: own.copies, sheets }
 }
 
 // Makes each run up of those before it, where that saves a sheet.
@@ -107,7 +134,7 @@ fn Job.with_joins(self, take runs: List<Run>) -> List<Run> {
     invariant runs[runs.size - 1].sheets.size <= (old runs)[runs.size - 1].sheets.size
 
     draft = @joined(runs[..at], best_split(runs[..at], runs[at].copies))
-    @keep_fewer(edit runs[at].sheets, draft)
+    @try_draft(edit runs[at].sheets, draft)
   }
 
   runs
@@ -130,11 +157,23 @@ fn Job.joined(self, runs: [Run], split: [Size]) -> List<Sheet> {
   sheets
 }
 
-// A layout stays as it is unless the draft saves a sheet.
-fn Job.keep_fewer(self, edit best: List<Sheet>, draft: [Sheet]) {
+// A layout stays as it is unless the other saves a sheet.
+fn keep_fewer(edit best: List<Sheet>, take other: List<Sheet>) {
+  if other.size < best.size { best = other }
+}
+
+// The same choice, for a draft whose items may have room on earlier sheets. It's counted as it is,
+// and only tightened if it wins.
+fn Job.try_draft(self, edit best: List<Sheet>, draft: [Sheet]) {
   proved require are_in_use(draft, @area, @may_turn)
 
-  if draft.size < best.size { best = packing.tightened(draft, @area, @may_turn, :snug) }
+  if draft.size < best.size { best = @tightened(draft) }
+}
+
+fn Job.tightened(self, draft: [Sheet]) -> List<Sheet> {
+  proved require are_in_use(draft, @area, @may_turn)
+
+  packing.tightened(draft, @area, @may_turn, :snug)
 }
 
 // Whether the sheets have this many copies of every item, though some may have room to move up.
