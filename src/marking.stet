@@ -47,6 +47,8 @@ pub fn letters(box: Box, part: Part) -> List<Label> {
 }
 
 fn wishes(box: Box, part: Part, face: Face) -> List<Wish> {
+  claim result.size == box.parts().count(mate => box.joint(part, mate) is not none) + 1
+
   var all = List<Wish>(), own_letter = ""
   for index, mate in box.parts() {
     if mate == part { own_letter = lettering.letter(index) }

@@ -58,10 +58,13 @@ pub fn nest(
   prove every index in 0..parts.size { items.count_of(items[index]) == 1 }
 
   sheets = search.pack(items, copies, stock.area(spacing), stock.may_turn)
-  var nests = sheets.map(sheet => drawn(sheet, parts, stock))
-  for at, sheet in sheets {
-    if nests[at].add_joint(joint, sheet, stock.may_turn, spacing) { break }
-  }
+  prove every sheet in sheets { has_pieces(sheet, parts, stock, spacing) }
+
+  home = sheets.find_where(sheet => room_for(joint, sheet, stock, spacing) is not none)
+  nests = List.filled_by(sheets.size, at => {
+    joint_slots = if at == home { room_for(joint, sheets[at], stock, spacing) } else { none }
+    drawn(sheets[at], parts, joint_slots, joint, stock)
+  })
 
   prove every index in 0..parts.size {
     nests.sum(nest => nest.parts.count_of(index)) == copies
@@ -80,9 +83,8 @@ pub fn nest_joint(joint: TestJoint, stock: Stock, kerf: Length) -> Nest {
 
   spacing = page.spacing_for(kerf)
   sheet = Sheet(stock.area(spacing))
-  var nest = drawn(sheet, [], stock)
-  if not nest.add_joint(joint, sheet, stock.may_turn, spacing) { fail Misfit.test_joint }
-  nest
+  slots = room_for(joint, sheet, stock, spacing) else fail Misfit.test_joint
+  drawn(sheet, [], slots, joint, stock)
 }
 
 // Fails for the first part that's too large for an empty sheet.
@@ -121,25 +123,49 @@ fn Stock.area(self, spacing: Int) -> Rect {
   Rect { x: Span(spacing, @width), y: Span(spacing, @height) }
 }
 
-fn drawn(sheet: Sheet, parts: [Piece], stock: Stock) -> Nest {
-  pieces = sheet.slots.map(slot => placed(slot, parts[slot.item.index]))
+// Where the test joint's pieces can go on a sheet, beside what's there.
+fn room_for(joint: TestJoint, sheet: Sheet, stock: Stock, spacing: Int) -> [Slot; 2]? {
+  claim if result is some(slots) { is_room_for(joint, slots, sheet, stock, spacing) }
+
+  sheet.room_for_pair([item_for(joint, 0, spacing), item_for(joint, 1, spacing)], stock.may_turn)
+}
+
+fn drawn(
+  sheet: Sheet,
+  parts: [Piece],
+  joint_slots: [Slot; 2]?,
+  joint: TestJoint,
+  stock: Stock,
+) -> Nest {
+  claim result.parts == sheet.slots.map(slot => slot.item.index)
+  claim every spacing: Int {
+    is_sound = has_pieces(sheet, parts, stock, spacing)
+      and if joint_slots is some(slots) {
+        is_room_for(joint, slots, sheet, stock, spacing)
+      } else {
+        sheet.slots.size > 0
+      }
+
+    if is_sound {
+      result.shows(parts, joint, stock.may_turn) and is_well_spaced(result.page, stock, spacing)
+    }
+  }
+
+  var pieces = sheet.slots.map(slot => placed(slot, parts))
+  if joint_slots is some([first, second]) {
+    pieces.push(placed(first, joint))
+    pieces.push(placed(second, joint))
+  }
+
   Nest {
     page: Page { width: stock.width, height: stock.height, pieces },
     parts: sheet.slots.map(slot => slot.item.index),
-    has_joint: false,
+    has_joint: joint_slots is not none,
   }
 }
 
-// Adds the test joint if there's room for it on `sheet`, which has this nest's parts.
-fn Nest.add_joint(edit self, joint: TestJoint, sheet: Sheet, may_turn: Bool, spacing: Int) -> Bool {
-  pair = [item_for(joint, 0, spacing), item_for(joint, 1, spacing)]
-  slots = sheet.room_for_pair(pair, may_turn) else return false
-  for slot in slots { @page.pieces.push(placed(slot, joint[slot.item.index])) }
-  @has_joint = true
-  true
-}
-
-fn placed(slot: Slot, piece: Piece) -> Placed {
+fn placed(slot: Slot, pieces: [Piece]) -> Placed {
+  piece = pieces[slot.item.index]
   Placed {
     piece: if slot.is_turned { piece.turned() } else { piece },
     at: Spot { x: slot.left, y: slot.top },
@@ -173,6 +199,36 @@ spec fn is_well_spaced(drawn: Page, stock: Stock, clearance: Int) -> Bool {
 spec fn Stock.takes(self, piece: Piece, clearance: Int) -> Bool {
   (width, height) = (piece.width + 2 * clearance, piece.height + 2 * clearance)
   (width <= @width and height <= @height) or (@may_turn and height <= @width and width <= @height)
+}
+
+// Whether a sheet is the stock inside its top and left margins, and its slots are for these pieces.
+spec fn has_pieces(sheet: Sheet, pieces: [Piece], stock: Stock, spacing: Int) -> Bool {
+  Rect { x, y } = sheet.area
+  x.low == spacing
+    and x.high == stock.width
+    and y.low == spacing
+    and y.high == stock.height
+    and every slot in sheet.slots { is_slot_for(slot, pieces, stock, spacing) }
+}
+
+spec fn is_room_for(
+  joint: TestJoint,
+  slots: [Slot; 2],
+  sheet: Sheet,
+  stock: Stock,
+  spacing: Int,
+) -> Bool {
+  slots[1].rect().is_clear_of(slots[0].rect()) and every slot in slots {
+    sheet.is_free(slot.rect()) and is_slot_for(slot, joint, stock, spacing)
+  }
+}
+
+spec fn is_slot_for(slot: Slot, pieces: [Piece], stock: Stock, spacing: Int) -> Bool {
+  Item { index, shape } = slot.item
+  index < pieces.size
+    and shape.width == pieces[index].width + spacing
+    and shape.height == pieces[index].height + spacing
+    and (stock.may_turn or not slot.is_turned)
 }
 
 proof fn counts_agree(nests: [Nest], sheets: [Sheet], item: Item) {

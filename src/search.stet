@@ -33,7 +33,7 @@ pub fn pack(items: [Item], copies: Copies, area: Rect, may_turn: Bool) -> List<S
   job = Job { items, copies, area, may_turn }
   if not may_turn { return whole_job(job.with_joins(job.together())) }
 
-  swapped = Job { ..job, area: area.flipped() }
+  swapped = job.swapped()
   (as_typed, as_swapped) = (job.trials(), swapped.trials())
   if is_wide(area) { return whole_job(job.best_runs(as_typed, as_swapped)) }
 
@@ -65,6 +65,10 @@ fn whole_job(runs: [Run]) -> List<Sheet> { runs[runs.size - 1].sheets }
 
 data Job { items: List<Item>, copies: Copies, area: Rect, may_turn: Bool }
 
+fn Job.swapped(self) -> Job { Job { ..self, area: @area.flipped() } }
+
+fn Job.unturned(self) -> Job { Job { ..self, may_turn: false } }
+
 fn Job.fits(self) -> Bool { @items.all(item => packing.fits(item, @area, @may_turn)) }
 
 // How many copies each run has. The last is the whole job.
@@ -92,29 +96,40 @@ data Trial {
 
 fn Job.trials(self) -> List<Trial> {
   proved require @may_turn
+  claim @are_trials(result)
 
-  var trials = @together().map(run => {
-    Trial { copies: run.copies, together: run.sheets, upright: none }
+  turning = @together()
+  unturned = @unturned()
+  if not unturned.fits() {
+    return turning.map(run => Trial { copies: run.copies, together: run.sheets, upright: none })
+  }
+
+  plain = unturned.together()
+  upright = unturned.with_joins(plain)
+  List.filled_by(turning.size, at => {
+    var together = turning[at].sheets
+    keep_fewer(edit together, @tightened(plain[at].sheets))
+    Trial { copies: turning[at].copies, together, upright: upright[at].sheets }
   })
-
-  unturned = Job { ..self, may_turn: false }
-  if not unturned.fits() { return trials }
-
-  runs = unturned.together()
-  for at, run in runs { keep_fewer(edit trials[at].together, @tightened(run.sheets)) }
-  for at, run in unturned.with_joins(runs) { trials[at].upright = run.sheets }
-  trials
 }
 
 // Chooses among the trials on this job's sheet, and those with its sides swapped.
 fn Job.best_runs(self, own: [Trial], swapped: [Trial]) -> List<Run> {
-  proved require @may_turn
+  proved require @may_turn and @are_trials(own) and @swapped().are_trials(swapped)
   claim @are_runs(result) and beat_every_split(result, result.size)
+
+  spec last = result.size - 1
+  claim matches_or_beats(result[last], own[last]) and matches_or_beats(result[last], swapped[last])
 
   @with_joins(List.filled_by(own.size, at => @best_of(own[at], swapped[at])))
 }
 
 fn Job.best_of(self, own: Trial, swapped: Trial) -> Run {
+  proved require @may_turn and own.copies == swapped.copies
+  proved require @is_trial(own) and @swapped().is_trial(swapped)
+  claim result.copies == own.copies and @is_layout(result.sheets, own.copies)
+  claim matches_or_beats(result, own) and matches_or_beats(result, swapped)
+
   var sheets = own.together
   keep_fewer(edit sheets, packing.flipped(swapped.together))
   if own.upright is some(draft) { @try_draft(edit sheets, draft) }
@@ -182,13 +197,34 @@ spec fn Job.is_draft(self, sheets: [Sheet], copies: Int) -> Bool {
     and every item: Item { times_placed(item, sheets) == copies * @items.count_of(item) }
 }
 
-// Whether these are finished layouts of 1, 2, 3 … copies, and then of the whole job.
-spec fn Job.are_runs(self, runs: [Run]) -> Bool {
-  runs.size == min(@copies, longest_run + 1) and every at, run in runs {
-    run.copies == (if at == runs.size - 1 { Int(@copies) } else { at + 1 })
-      and @is_draft(run.sheets, run.copies)
-      and are_tight(run.sheets, @may_turn)
+spec fn Job.is_layout(self, sheets: [Sheet], copies: Int) -> Bool {
+  @is_draft(sheets, copies) and are_tight(sheets, @may_turn)
+}
+
+// Whether these are the numbers of copies to lay out: 1, 2, 3 …, and then the whole job's.
+spec fn Job.are_run_sizes(self, sizes: [Copies]) -> Bool {
+  sizes.size == min(@copies, longest_run + 1) and every at, size in sizes {
+    size == if at == sizes.size - 1 { Int(@copies) } else { at + 1 }
   }
+}
+
+spec fn Job.are_runs(self, runs: [Run]) -> Bool {
+  @are_run_sizes(runs.map(run => run.copies))
+    and every run in runs { @is_layout(run.sheets, run.copies) }
+}
+
+spec fn Job.are_trials(self, trials: [Trial]) -> Bool {
+  @are_run_sizes(trials.map(trial => trial.copies)) and every trial in trials { @is_trial(trial) }
+}
+
+spec fn Job.is_trial(self, trial: Trial) -> Bool {
+  @is_layout(trial.together, trial.copies)
+    and if trial.upright is some(sheets) { @is_draft(sheets, trial.copies) }
+}
+
+spec fn matches_or_beats(run: Run, trial: Trial) -> Bool {
+  run.sheets.size <= trial.together.size
+    and if trial.upright is some(sheets) { run.sheets.size <= sheets.size }
 }
 
 // None of the first runs has more sheets than any split of it into the runs before it.

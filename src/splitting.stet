@@ -44,6 +44,13 @@ pub fn best_split(runs: [Run], copies: Size) -> List<Size> {
       else panic("there's a run of one copy")
     rest = total - runs[last].copies
     count = fewest[rest] + runs[last].sheets.size
+    prove every at, run in runs {
+      if run.copies <= total { count <= fewest[total - run.copies] + run.sheets.size }
+    } by {
+      prove positions[at] == at
+      prove if run.copies <= total { endings.has(at) }
+    }
+
     prove every other: List<Size> {
       if is_split(other, runs, total) { count <= sheet_count(other, runs) }
     } by {
