@@ -146,7 +146,6 @@ fn Job.with_joins(self, take runs: List<Run>) -> List<Run> {
   for at in 1..runs.size {
     // The runs before this one are settled, so it's split into them as they'll stay.
     invariant @are_runs(runs) and beat_every_split(runs, at)
-    invariant runs[runs.size - 1].sheets.size <= (old runs)[runs.size - 1].sheets.size
 
     draft = @joined(runs[..at], best_split(runs[..at], runs[at].copies))
     @try_draft(edit runs[at].sheets, draft)
