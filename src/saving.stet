@@ -82,10 +82,10 @@ fn exchange(folder: io.Folder, names: [Text], new: io.Folder, old: io.Folder) {
     move_each(names, folder, old, name => folder.exists(name))
     check_replaceable(old, names)  // Another program may have saved one since the first look.
     sync_moves(folder)
-    move_each(names, new, folder, _ => true) catch Failure { number, cause: :disk(:exists), .. } {
-      // One has been saved just now, and takes the old sheet's place.
-      old.remove(names[number - 1])
-      fail Failure { number, cause: :in_the_way }
+    move_each(names, new, folder, _ => true) catch failure {
+      // If one has been saved just now, it takes the old sheet's place.
+      if failure.cause == :in_the_way { old.remove(names[failure.number - 1]) }
+      fail failure
     }
 
     sync_moves(folder)
@@ -114,7 +114,10 @@ fn move_each(
 ) {
   for_each_sheet(names, index => {
     name = names[index]
-    if is_due(name) { from.rename_new(name, name, durable: false, into: to) }
+    if not is_due(name) { return }
+    from.rename_new(name, name, durable: false, into: to) catch io.Error { reason: :exists, .. } {
+      fail Failure { number: index + 1, cause: :in_the_way }
+    }
   })
 }
 
