@@ -1,5 +1,5 @@
 // A box as someone would order it: the command to type, and what the finished box has to be like.
-// It's worked out from README.md and NOTES.md, with none of the program's code.
+// It uses none of the program's code.
 import ./tool { draw }
 import ./workshop { Assembly, Drawing, Drawn, Pose, micrometre }
 

@@ -27,6 +27,23 @@ test "the parts and their sizes are listed on standard error" with scenarios {
   })
 }
 
+test "README.md's example prints what it shows" with scenarios {
+  expect run("120x80x40 --thickness 3 --kerf 0.15 --columns 3 -o tray.svg").stderr == """
+    A  floor
+    B  front
+    C  back
+    D  left
+    E  right
+    F  column-divider-at-38
+    G  column-divider-at-79
+    Inside: 120 x 80 x 40 mm
+    Outside: 126 x 86 x 43 mm
+    Columns: 38, 38, 38 mm
+    Drawing: 271.05 x 203.35 mm. Engrave the blue lines, then cut the red.
+
+    """
+}
+
 fn listed(lengths: [Int], separator: Str) -> Text {
   lengths.map(length => typed(length)).join(separator) + " mm"
 }
